@@ -1,0 +1,73 @@
+// Who is calling, and which rows they may reach. The service is for one shop, so everyone who's
+// signed in may read its data. A statement takes each table from one of these functions.
+
+import json { Json }
+import keys
+import sql { Row }
+import server/auth
+import server/http { Staff }
+import server/row_ids { Id }
+import server/tables
+
+// ## Callers
+
+// In order of rank, since the library knows a role by its number.
+pub type Role = operator | estimator
+pub Role is Json
+pub Role is Row
+
+// The library's staff are the shop's estimators.
+pub type Estimator = Staff<Text>
+
+// The first migration adds this account, which is an estimator's.
+const admin_id: Str = "1"
+
+data TokenOwner is Row { id: Int, role: Role }
+
+// The admin's token is a setting. Every other is stored, as its hash.
+pub fn sign_in(request: http.SignInRequest, admin_token: keys.Key) -> auth.SignIn<Text> {
+  proof = auth.verify_key("ADMIN_TOKEN", request.bearer(), admin_token) catch e {
+    return auth.key_unavailable(e)
+  }
+
+  if proof is not none {
+    return auth.by_proof_lookup(proof, _ => :found(copy admin_id, Int(Role.estimator)))
+  }
+
+  auth.by_hash(request.bearer(), hash => {
+    owner = Accounts.whole().find_by_token<TokenOwner>("token_hash", hash) else return :unknown
+    :found("{owner.id}", Int(owner.role))
+  })
+}
+
+// ## Tables
+
+pub type Accounts {}
+
+Accounts is tables.OfMember {
+  name = "account"
+  member_column = "id"
+}
+
+pub fn accounts(estimator: Estimator) -> sql.Writable<Accounts, sql.Everyone> {
+  Accounts.whole().for_staff(estimator)
+}
+
+pub type Papers {}
+pub data Paper is Json, Row { id: Id<Papers>, name: Text }
+
+Papers is tables.Unowned {
+  name = "paper"
+  Public = Paper
+}
+
+pub Papers is row_ids.Table {
+  Key = Int
+  fn column() -> row_ids.Column { Papers.whole().ids_in("id") }
+}
+
+pub fn papers() -> sql.Rows<Paper> { Papers.readable() }
+
+pub fn papers_to_edit(estimator: Estimator) -> sql.Writable<Papers, sql.Everyone> {
+  Papers.whole().for_staff(estimator)
+}
