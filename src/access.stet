@@ -8,6 +8,7 @@ import server/auth
 import server/http { Staff }
 import server/row_ids { Id }
 import server/tables
+import ./loss { Loss }
 
 // ## Callers
 
@@ -70,4 +71,25 @@ pub fn papers() -> sql.Rows<Paper> { Papers.readable() }
 
 pub fn papers_to_edit(estimator: Estimator) -> sql.Writable<Papers, sql.Everyone> {
   Papers.whole().for_staff(estimator)
+}
+
+pub type Machines {}
+
+// `starting_loss` is the estimator's own figure, which stands until there are runs to learn from.
+pub data Machine is Json, Row { id: Id<Machines>, name: Text, starting_loss: Loss }
+
+Machines is tables.Unowned {
+  name = "machine"
+  Public = Machine
+}
+
+pub Machines is row_ids.Table {
+  Key = Int
+  fn column() -> row_ids.Column { Machines.whole().ids_in("id") }
+}
+
+pub fn machines() -> sql.Rows<Machine> { Machines.readable() }
+
+pub fn machines_to_edit(estimator: Estimator) -> sql.Writable<Machines, sql.Everyone> {
+  Machines.whole().for_staff(estimator)
 }

@@ -1,16 +1,20 @@
-// The shop's papers.
+// The shop's papers and machines.
 import error
 import json { Json }
 import server/db { Page, Tx }
 import server/http { Created, SignedIn }
 import server/owned
 import server/verbs { Verbs }
-import ./access { Estimator, Paper }
+import ./access { Estimator, Machine, Paper }
+import ./loss { Percent }
 import ./names { Name }
 
 pub fn add_routes(edit router: http.Router<Text>) {
   router.read("GET /papers", list_papers)
   router.change("POST /papers", add_paper)
+  router.read("GET /machines", list_machines)
+  router.change("POST /machines", add_machine)
+  router.change("PUT /machines/:id", change_machine)
 }
 
 type Paging = owned.Wanted<100>
@@ -27,4 +31,33 @@ fn add_paper(estimator: Estimator, edit tx: Tx, new: NewPaper) -> Created<Paper>
     on conflict (name) do nothing returning *
     """)
   Created(added else fail error.conflict("A paper has that name already.", code: "name_taken"))
+}
+
+fn list_machines(_: SignedIn<Text>, paging: Paging) -> Page<Machine> {
+  db.page<Machine>(access.machines(), "id", paging.page())
+}
+
+type StartingSetup = Int where 0 <= it <= 1_000_000
+type StartingRate = Percent where 0 <= it <= 100
+
+data StartingLoss { setup: StartingSetup, running_percent: StartingRate }
+data NewMachine is Json { name: Name, starting_loss: StartingLoss }
+
+fn add_machine(estimator: Estimator, edit tx: Tx, new: NewMachine) -> Created<Machine> {
+  added = tx.execute_one<Machine>("""
+    insert into {access.machines_to_edit(estimator)} (name, setup, running_percent)
+    values ({new.name}, {new.starting_loss.setup}, {new.starting_loss.running_percent})
+    on conflict (name) do nothing returning *
+    """)
+  Created(added else fail error.conflict("A machine has that name already.", code: "name_taken"))
+}
+
+// If another machine has the name, the unique key refuses it with a 409.
+fn change_machine(estimator: Estimator, edit tx: Tx, id: Int, new: NewMachine) -> Machine {
+  error.found(tx.execute_one<Machine>("""
+    update {access.machines_to_edit(estimator)}
+    set name = {new.name}, setup = {new.starting_loss.setup},
+      running_percent = {new.starting_loss.running_percent}
+    where id = {id} returning *
+    """))
 }

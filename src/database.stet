@@ -25,5 +25,15 @@ pub Migrations is db.Schema {
       "create_paper",
       "create table paper (id bigserial primary key, name text not null unique)",
     ),
+    db.step(
+      "create_machine",
+      """
+        create table machine (
+          id bigserial primary key,
+          name text not null unique,
+          setup bigint not null check (setup >= 0),
+          running_percent numeric(7, 4) not null check (running_percent >= 0))
+        """,
+    ),
   ]
 }

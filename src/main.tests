@@ -31,6 +31,20 @@ fn add_paper(name: Str) -> Int {
   admin().post("/papers", json.object().text("name", name).finish()).int_at("id")
 }
 
+fn machine_json(name: Str, setup: Int, percent: Str) -> Text {
+  `{"name":"`
+    + name
+    + `","starting_loss":{"setup":`
+    + "{setup}"
+    + `,"running_percent":`
+    + percent
+    + `}}`
+}
+
+fn add_machine(name: Str, setup: Int, percent: Str) -> Int {
+  admin().post("/machines", machine_json(name, setup, percent)).int_at("id")
+}
+
 test "only estimators hand out tokens, and a new token ends the last one" {
   with_server(() => {
     ann = add_operator("ann")
@@ -50,5 +64,24 @@ test "estimators add papers, each with a name of its own" {
     ann = add_operator("ann")
     expect ann.post("/papers", `{"name":"Board"}`).status() == 403
     expect ann.get("/papers").json_at("items") == `[{"id":1,"name":"Silk 130"}]`
+  })
+}
+
+test "estimators add machines, and change their starting losses" {
+  with_server(() => {
+    _ = add_machine("Press", 100, "2.5")
+    _ = add_machine("Folder", 20, "1")
+    expect admin().post("/machines", machine_json("Press", 0, "0")).status() == 409
+    expect admin().post("/machines", machine_json("Binder", -1, "0")).status() == 400
+    expect admin().post("/machines", machine_json("Binder", 0, "100.1")).status() == 400
+
+    expect admin().put("/machines/1", machine_json("Press", 80, "0.125")).status() == 200
+    expect admin().put("/machines/1", machine_json("Folder", 0, "0")).status() == 409
+    expect admin().put("/machines/9", machine_json("Binder", 0, "0")).status() == 404
+
+    ann = add_operator("ann")
+    expect ann.put("/machines/1", machine_json("Press", 0, "0")).status() == 403
+    expect ann.get("/machines").json_at("items.0.starting_loss")
+      == `{"setup":80,"running_percent":0.1250}`
   })
 }
