@@ -1,0 +1,101 @@
+// A line of machines, each of which feeds the next. Works forward to what a supply will come to,
+// and backward to the supply that an output needs.
+import ./loss { Count, Loss, whole }
+
+pub type Pieces = Int where 1 <= it <= 1000
+
+// One machine. Each good piece that it makes is cut into `cut_into`.
+pub data Stage { loss: Loss, cut_into: Pieces, waiting: Count = 0 }
+
+// `ready` pieces have been through every stage already.
+pub data Line { stages: List<Stage>, ready: Count = 0 }
+
+// What a stage has to do, counted before its cut.
+pub data Pass { good: Count, spoiled: Count }
+
+// What has to be fed to a line besides what's in it, and a pass for each of its stages.
+pub data Plan { supply: Count, passes: List<Pass> }
+
+// A stage would need more pieces than an Int can count.
+pub data TooMany {}
+
+// ## What the figures mean
+
+spec fn stage_output(stage: Stage, arriving: Int) -> Int {
+  claim result >= 0
+
+  running = max(arriving + stage.waiting - stage.loss.setup, 0)
+  running * whole / (whole + stage.loss.millionths()) * stage.cut_into
+}
+
+spec fn stages_output(stages: [Stage], supply: Int) -> Int {
+  claim if supply >= 0 { result >= 0 }
+
+  last = stages.last() else return supply
+  stage_output(last, stages_output(stages[..stages.size - 1], supply))
+}
+
+// What comes out if `supply` more pieces go in, and each machine spoils what its loss says.
+pub spec fn output_of(line: Line, supply: Int) -> Int {
+  line.ready + stages_output(line.stages, supply)
+}
+
+// ## Forward
+
+// Returns what comes out if `supply` more pieces go in.
+pub fn Line.output(self, supply: Count) -> Count {
+  claim result == output_of(self, supply)
+
+  var pieces: Count = supply
+  for at, stage in @stages {
+    invariant pieces == stages_output(@stages[..at], supply)
+
+    pieces = stage.loss.good(pieces + stage.waiting) * stage.cut_into
+  }
+
+  @ready + pieces
+}
+
+// ## Backward
+
+// Returns the pass that gives `wanted` pieces, and how many more have to arrive for it.
+fn Stage.plan(self, wanted: Count) -> (Pass, Count) {
+  claim if succeeds {
+    every arriving: Count {
+      (stage_output(self, arriving) >= wanted) == (arriving >= result.1)
+    }
+  }
+
+  // A machine that has nothing to make isn't set up.
+  if wanted == 0 { return (Pass { good: 0, spoiled: 0 }, 0) }
+
+  good = wanted.ceil_div(@cut_into)
+  spoiled = @loss.spoiled(good) else fail TooMany {}
+  fed = good.checked_add(spoiled) else fail TooMany {}
+  (Pass { good, spoiled }, max(fed - @waiting, 0))
+}
+
+// Works out the least supply from which `wanted` pieces come out.
+pub fn Line.plan(self, wanted: Count) -> Plan {
+  claim if succeeds {
+    every supply: Count {
+      (output_of(self, supply) >= wanted) == (supply >= result.supply)
+    }
+  }
+
+  plan_stages(@stages, max(wanted - @ready, 0))
+}
+
+fn plan_stages(stages: [Stage], wanted: Count) -> Plan {
+  claim if succeeds {
+    every supply: Count {
+      (stages_output(stages, supply) >= wanted) == (supply >= result.supply)
+    }
+  }
+
+  last = stages.last() else return Plan { supply: wanted, passes: [] }
+  (pass, arriving) = last.plan(wanted)
+  var plan = plan_stages(stages[..stages.size - 1], arriving)
+  plan.passes.push(pass)
+  plan
+}
