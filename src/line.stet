@@ -37,6 +37,8 @@ spec fn stages_output(stages: [Stage], supply: Int) -> Int {
 
 // What comes out if `supply` more pieces go in, and each machine spoils what its loss says.
 pub spec fn output_of(line: Line, supply: Int) -> Int {
+  claim if supply >= 0 { result >= 0 }
+
   line.ready + stages_output(line.stages, supply)
 }
 
@@ -98,4 +100,20 @@ fn plan_stages(stages: [Stage], wanted: Count) -> Plan {
   var plan = plan_stages(stages[..stages.size - 1], arriving)
   plan.passes.push(pass)
   plan
+}
+
+pub proof fn more_never_gives_less(line: Line, less: Int, more: Int) {
+  require less <= more
+
+  claim output_of(line, less) <= output_of(line, more)
+
+  stages_keep_order(line.stages, less, more)
+}
+
+proof fn stages_keep_order(stages: [Stage], less: Int, more: Int) {
+  require less <= more
+
+  claim stages_output(stages, less) <= stages_output(stages, more)
+
+  if not stages.is_empty() { stages_keep_order(stages[..stages.size - 1], less, more) }
 }

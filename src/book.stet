@@ -1,0 +1,114 @@
+// Several sections, each made on a line of its own, that are gathered into sets and then bound.
+import ./line { Line, Pieces, Plan, output_of }
+import ./loss { Count }
+
+// Each set takes `per_book` of the pieces that come off the section's line.
+pub data Section { line: Line, per_book: Pieces }
+
+pub data Book { sections: List<Section>, binding: Line } where not sections.is_empty()
+
+// `binding.supply` is in sets, and each section's is in sheets.
+pub data BookPlan { sections: List<Plan>, binding: Plan }
+
+// How many books a section is enough for, if it's given `sheets` more.
+spec fn books_from(section: Section, binding: Line, sheets: Int) -> Int {
+  output_of(binding, output_of(section.line, sheets) / section.per_book)
+}
+
+// Returns how many books this section is enough for, with no more paper.
+pub fn Section.enough_for(self, binding: Line) -> Count {
+  claim result == books_from(self, binding, 0)
+
+  binding.output(@line.output(0) / @per_book)
+}
+
+// Returns how many books there will be, with no more paper.
+pub fn Book.expected(self) -> Count {
+  // The scarcest section limits the number of books, and nothing else does.
+  claim every section in @sections { result <= books_from(section, @binding, 0) }
+  claim any section in @sections { result == books_from(section, @binding, 0) }
+
+  @sections.map(section => section.enough_for(@binding)).min() else panic("a book has a section")
+}
+
+// Works out the sheets that this section needs for its share of `sets`.
+fn Section.plan(self, sets: Count) -> Plan? {
+  claim if result is some(plan) { is_least_for_sets(plan.supply, self, sets) }
+
+  pieces = try sets.checked_mul(@per_book)
+  @line.plan(pieces) catch _ { return none }
+}
+
+// Works out the sheets that each section needs besides what it has. For a new order that's the
+// estimate, and for a running job it's the reprint. Returns none if they're too many to count.
+pub fn Book.plan(self, quantity: Count) -> BookPlan? {
+  // That many sheets fill the order, as do any more, and no fewer would.
+  claim if result is some(plan) {
+    plan.sections.size == @sections.size and every at, section in @sections {
+      is_least(plan.sections[at].supply, section, @binding, quantity)
+    }
+  }
+
+  binding = @binding.plan(quantity) catch _ { return none }
+  var sections = List<Plan>()
+  for at, section in @sections {
+    invariant sections.size == at
+    invariant every done in 0..at {
+      is_least(sections[done].supply, @sections[done], @binding, quantity)
+    }
+
+    plan = try section.plan(binding.supply)
+    proof least_sets_need_least_sheets(section, @binding, quantity, binding.supply, plan.supply)
+    sections.push(plan)
+  }
+
+  BookPlan { sections, binding }
+}
+
+spec fn is_least(needed: Int, section: Section, binding: Line, quantity: Int) -> Bool {
+  every sheets: Count {
+    (books_from(section, binding, sheets) >= quantity) == (sheets >= needed)
+  }
+}
+
+spec fn is_least_for_sets(needed: Int, section: Section, sets: Int) -> Bool {
+  every sheets: Count {
+    (output_of(section.line, sheets) >= sets * section.per_book) == (sheets >= needed)
+  }
+}
+
+proof fn least_sets_need_least_sheets(
+  section: Section,
+  binding: Line,
+  quantity: Int,
+  sets: Count,
+  needed: Count,
+) {
+  require every supply: Count { (output_of(binding, supply) >= quantity) == (supply >= sets) }
+  require is_least_for_sets(needed, section, sets)
+
+  claim is_least(needed, section, binding, quantity)
+
+  prove every sheets: Count {
+    (books_from(section, binding, sheets) >= quantity) == (sheets >= needed)
+  } by {
+    spec gathered = output_of(section.line, sheets) / section.per_book
+    prove (gathered >= sets) == (sheets >= needed)
+    if gathered >= sets { line.more_never_gives_less(binding, sets, gathered) }
+  }
+}
+
+pub proof fn larger_order_never_needs_less(book: Book, smaller: Count, larger: Count) {
+  require smaller <= larger
+
+  claim if book.plan(smaller) is some(less) and book.plan(larger) is some(more) {
+    every at in 0..book.sections.size { less.sections[at].supply <= more.sections[at].supply }
+  }
+}
+
+// Nobody is told to reprint for a job that has enough, or left with a short job and no advice.
+pub proof fn reprints_exactly_when_short(book: Book, quantity: Count) {
+  claim if book.plan(quantity) is some(plan) {
+    (book.expected() < quantity) == plan.sections.any(section => section.supply > 0)
+  }
+}
