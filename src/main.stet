@@ -12,10 +12,12 @@ import ./access { Role }
 import ./accounts
 import ./catalog
 import ./database
+import ./estimates
 
 fn add_routes(edit router: http.Router<Text>) {
   accounts.add_routes(edit router)
   catalog.add_routes(edit router)
+  estimates.add_routes(edit router)
   router.health("/healthz", () => true)
 }
 
@@ -29,7 +31,7 @@ fn main() {
     fail config.invalid("ADMIN_TOKEN", "it's under 16 bytes, so it could be guessed")
   }
 
-  http_config = http.Config { max_body: 65_536, staff_role: Int(Role.estimator) }
+  http_config = http.Config { max_body: 256 << 10, staff_role: Int(Role.estimator) }
 
   // Check the settings first, since a migration can't be undone.
   http_config.validate(host)

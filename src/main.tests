@@ -2,7 +2,7 @@
 import json
 import keys { FakeKeys }
 import server/db { Schema }
-import server/scenarios { TestClient, anonymous, as_user }
+import server/scenarios { Reply, TestClient, anonymous, as_user }
 import server/test_db
 
 with scenarios
@@ -83,5 +83,74 @@ test "estimators add machines, and change their starting losses" {
     expect ann.put("/machines/1", machine_json("Press", 0, "0")).status() == 403
     expect ann.get("/machines").json_at("items.0.starting_loss")
       == `{"setup":80,"running_percent":0.1250}`
+  })
+}
+
+// ## Estimates
+
+// Adds papers 1 and 2, and machines 1 to 3.
+fn with_shop(scene: fn()) {
+  with_server(() => {
+    _ = (add_paper("Board"), add_paper("Silk"))
+    _ = (
+      add_machine("Press", 100, "2"),
+      add_machine("Folder", 20, "1"),
+      add_machine("Binder", 10, "1"),
+    )
+    scene()
+  })
+}
+
+// The cover is printed four to a sheet, and each book has two folded text sheets.
+const booklet: Str = """
+  "sections": [
+    \{"name": "cover", "paper_id": 1, "steps": [\{"machine_id": 1, "cut_into": 4}]},
+    \{"name": "text", "paper_id": 2, "per_book": 2,
+      "steps": [\{"machine_id": 1}, \{"machine_id": 2}]}],
+  "binding": \{"paper_id": 2, "steps": [\{"machine_id": 3}]}
+  """
+
+const flyer: Str = `"sections": [{"name": "flyer", "paper_id": 1, "steps": [{"machine_id": 1}]}]`
+
+fn estimate(quantity: Int, made_as: Str) -> Reply {
+  admin().post("/estimates", "\{\"quantity\": {quantity}, {made_as}}")
+}
+
+test "an estimate works back through the binder, the folder, the cut and the press" {
+  with_shop(() => {
+    reply = estimate(1000, booklet)
+    expect reply.int_at("binding.0.spoiled") == 20
+    expect reply.int_at("sections.0.sheets") == 255 + 100 + 6
+    expect reply.int_at("sections.1.steps.1.good") == 2040
+    expect reply.int_at("sections.1.steps.0.good") == 2040 + 20 + 21
+    expect reply.int_at("sections.1.sheets") == 2081 + 100 + 42
+    expect reply.json_at("papers") == `[{"paper_id":1,"sheets":361},{"paper_id":2,"sheets":2223}]`
+
+    one_paper = booklet.replace(`"paper_id": 1`, `"paper_id": 2`)
+    expect estimate(1000, one_paper).json_at("papers") == `[{"paper_id":2,"sheets":2584}]`
+    expect estimate(1, flyer).int_at("sections.0.sheets") == 102
+  })
+}
+
+test "an order that can't be made is refused" {
+  with_shop(() => {
+    expect estimate(0, flyer).status() == 400
+    expect estimate(1, `"sections": []`).status() == 400
+    expect estimate(1, flyer.replace(`{"machine_id": 1}`, "")).status() == 400
+    expect estimate(1, booklet.replace(`"text"`, `"Cover"`)).status() == 400
+    expect estimate(1, booklet.replace(`"cut_into": 4`, `"cut_into": 0`)).status() == 400
+    expect estimate(1, booklet.replace(`"cut_into"`, `"cut_in"`)).status() == 400
+    expect estimate(1, booklet.replace(`"binding"`, `"bindery"`)).status() == 400
+
+    cut_twice = `{"machine_id": 1, "cut_into": 40}, {"machine_id": 2, "cut_into": 26}`
+    expect estimate(1, flyer.replace(`{"machine_id": 1}`, cut_twice)).status() == 400
+
+    unknown_machine = flyer.replace(`"machine_id": 1`, `"machine_id": 9`)
+    expect estimate(1, unknown_machine).text_at("code") == "unknown_machine"
+    unknown_paper = flyer.replace(`"paper_id": 1`, `"paper_id": 9`)
+    expect estimate(1, unknown_paper).text_at("code") == "unknown_paper"
+    stray_paper = flyer + `, "binding": {"paper_id": 2, "steps": [{"machine_id": 3}]}`
+    expect estimate(1, stray_paper).text_at("code") == "binding_paper"
+    expect estimate(100_000_000, flyer).text_at("code") == "too_many_sheets"
   })
 }

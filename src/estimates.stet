@@ -1,0 +1,76 @@
+// Answers how much paper an order needs.
+import error
+import format { Flat }
+import json { Json }
+import server/db { Tx }
+import server/http { SignedIn }
+import server/verbs { Verbs }
+import ./book { BookPlan }
+import ./layout { Layout, Pairing, Quantity, Step, max_amount }
+import ./line { Plan }
+import ./loss { Loss }
+import ./losses { Losses }
+
+pub fn add_routes(edit router: http.Router<Text>) { router.query("POST /estimates", estimate) }
+
+// Plans an order from scratch, or fails with 422 if it can't be made.
+pub fn plan_order(layout: Layout, quantity: Quantity, expected: Losses) -> BookPlan {
+  if not layout.binds_its_own_paper() {
+    fail error.new(
+      422,
+      "The binding's paper has to be one of the sections'.",
+      code: "binding_paper",
+    )
+  }
+
+  plan = layout.book(pairing => expected.of(pairing)).plan(quantity)
+  if plan is some(found) and found.sections.all(section => section.supply <= max_amount) {
+    return found
+  }
+
+  fail error.new(422, "A section would need over {max_amount} sheets.", code: "too_many_sheets")
+}
+
+data Order is Json { quantity: Quantity, layout: Flat<Layout> }
+
+data Estimate is Json {
+  papers: List<PaperEstimate>,
+  sections: List<SectionEstimate>,
+  binding: List<StepEstimate>,
+}
+
+data PaperEstimate { paper_id: Int, sheets: Int }
+data SectionEstimate { name: Text, paper_id: Int, sheets: Int, steps: List<StepEstimate> }
+data StepEstimate { machine_id: Int, good: Int, spoiled: Int, loss: Loss }
+
+fn estimate(_: SignedIn<Text>, edit tx: Tx, order: Order) -> Estimate {
+  layout = order.layout.value
+  expected = losses.load(edit tx, layout.pairings())
+  plan = plan_order(layout, order.quantity, expected)
+
+  var sections = List<SectionEstimate>(), by_paper = Map<Int, Int>()
+  for at, section in layout.sections {
+    sheets = plan.sections[at].supply
+    steps = show_steps(section.steps, section.paper_id, plan.sections[at], expected)
+    sections.push(SectionEstimate { name: section.name, paper_id: section.paper_id, sheets, steps })
+    by_paper.get_or_insert(section.paper_id, 0) += sheets
+  }
+
+  Estimate {
+    papers: by_paper.map((paper_id, sheets) => PaperEstimate { paper_id, sheets }),
+    sections,
+    binding: match layout.binding {
+      some(binding) => show_steps(binding.steps, binding.paper_id, plan.binding, expected)
+      none => []
+    },
+  }
+}
+
+fn show_steps(steps: [Step], paper_id: Int, plan: Plan, expected: Losses) -> List<StepEstimate> {
+  List.filled_by(steps.size, at => StepEstimate {
+    machine_id: steps[at].machine_id,
+    good: plan.passes[at].good,
+    spoiled: plan.passes[at].spoiled,
+    loss: expected.of(Pairing { machine_id: steps[at].machine_id, paper_id }),
+  })
+}
