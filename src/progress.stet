@@ -1,0 +1,107 @@
+// How far a job has come, which is worked out by replaying its entries in order.
+import ./book { Book }
+import ./floor { Floor, Place }
+import ./layout { Layout, Pairing, Step, max_amount }
+import ./loss { Count, Loss }
+
+pub type Amount = Int where 0 <= it <= max_amount
+
+// A step of the job, wherever it is in the layout.
+pub data Stop { place: Place, pairing: Pairing }
+
+// `stop` is a position in `Progress.stops`. The counts are of what was fed, before any cut.
+pub data Pallet { stop: Size, good: Amount, spoiled: Amount, ends_run: Bool }
+
+pub type Entry = paper(section: Size, sheets: Amount) | pallet(Pallet)
+
+// The pallets that a machine made from one setup. `last_entry` is the id of the latest.
+pub data Run { stop: Size, good: Count, spoiled: Count, last_entry: Int }
+
+pub type Progress {
+  layout: Layout,
+  pub readonly stops: List<Stop>,
+  pub readonly floor: Floor,
+  open_runs: Map<Size, Run> = Map(),
+  pub readonly ended_runs: List<Run> = [],
+}
+
+pub fn Progress.new(layout: Layout) -> Progress {
+  var stops = List<Stop>()
+  for at, section in layout.sections { stops.append(stops_of(section.steps, at, section.paper_id)) }
+  if layout.binding is some(binding) {
+    stops.append(stops_of(binding.steps, none, binding.paper_id))
+  }
+
+  Progress { layout, stops, floor: Floor.new(layout) }
+}
+
+fn stops_of(steps: [Step], section: Size?, paper_id: Int) -> List<Stop> {
+  List.filled_by(steps.size, position => Stop {
+    place: Place { section, position },
+    pairing: Pairing { machine_id: steps[position].machine_id, paper_id },
+  })
+}
+
+// Fails with track.NotEnough if a pallet has more than was waiting at its machine.
+pub fn Progress.apply(edit self, id: Int, entry: Entry) {
+  match entry {
+    :paper(section, sheets) => @floor.issue_paper(section, sheets)
+    :pallet(pallet) => @count(id, pallet)
+  }
+}
+
+fn Progress.count(edit self, id: Int, pallet: Pallet) {
+  place = @stops[pallet.stop].place
+  @floor.count(place, pallet.good, pallet.spoiled)
+
+  edit run = @open_runs.get_or_insert(pallet.stop, Run {
+    stop: pallet.stop,
+    good: 0,
+    spoiled: 0,
+    last_entry: id,
+  })
+
+  run.good += pallet.good
+  run.spoiled += pallet.spoiled
+  run.last_entry = id
+  if not pallet.ends_run { return }
+
+  if @open_runs.swap_remove(pallet.stop) is some(ended) { @ended_runs.push(ended) }
+
+  // Printing on the rest would be a reprint, so those sheets mustn't hide a shortage.
+  if place.section is some(section) and place.position == 0 { @floor.return_paper(section) }
+}
+
+pub fn Progress.end_open_runs(edit self) {
+  @ended_runs.append(@open_runs.values())
+  @open_runs.clear()
+}
+
+// Returns what's left to do: the pieces where they are now, and the losses that are still to come.
+pub fn Progress.remaining(self, loss_of: fn(Pairing) -> Loss) -> Book {
+  var remaining = @layout.book(loss_of)
+  for at, stop in @stops {
+    position = stop.place.position
+    if stop.place.section is some(section) {
+      edit stage = remaining.sections[section].line.stages[position]
+      stage.loss.setup = setup_left(stage.loss.setup, @open_runs.get(at))
+      stage.waiting = @floor.waiting(stop.place)
+    } else {
+      edit stage = remaining.binding.stages[position]
+      stage.loss.setup = setup_left(stage.loss.setup, @open_runs.get(at))
+
+      // Sets that aren't gathered yet are counted with their sections.
+      stage.waiting = @floor.binding.waiting(position)
+    }
+  }
+
+  for at in 0..remaining.sections.size { remaining.sections[at].line.ready = @floor.ready(at) }
+  remaining.binding.ready = @floor.binding.output()
+  remaining
+}
+
+// A machine is set up once it has made a good piece, and stays so until its run ends.
+fn setup_left(setup: Count, open_run: Run?) -> Count {
+  run = open_run else return setup
+  if run.good > 0 { 0 } else { max(setup - run.spoiled, 0) }
+}

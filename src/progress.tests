@@ -1,0 +1,143 @@
+import ./layout { Binding, Section }
+import ./loss { whole }
+import ./line
+
+// The stops of `booklet`.
+const cover_press = 0
+const text_press = 1
+const folder = 2
+const binder = 3
+const trimmer = 4
+
+fn booklet(books_per_set: line.Pieces = 1) -> Layout {
+  step = Step { machine_id: 1 }
+  Layout {
+    sections: [
+      Section { name: "cover", paper_id: 1, steps: [Step { ..step, cut_into: 4 }] },
+      Section { name: "text", paper_id: 1, per_book: 2, steps: [step, step] },
+    ],
+    binding: Binding { paper_id: 1, steps: [step, Step { ..step, cut_into: books_per_set }] },
+  }
+}
+
+const only_setup = Loss { setup: 10, running_percent: 0 }
+
+fn Progress.reprints(self, quantity: Count, loss: Loss = only_setup) -> List<Int> {
+  plan = @remaining(_ => loss).plan(quantity) else panic("it's small")
+  plan.sections.map(section => Int(section.supply))
+}
+
+fn Progress.report(edit self, stop: Size, good: Amount, spoiled: Amount, ends_run: Bool = false) {
+  @apply(0, :pallet(Pallet { stop, good, spoiled, ends_run }))
+}
+
+// Has just the paper for 100 books.
+fn started() -> Progress {
+  var progress = Progress.new(booklet())
+  expect progress.reprints(100) == [40, 260]
+  progress.apply(0, :paper(0, 40))
+  progress.apply(0, :paper(1, 260))
+  progress
+}
+
+test "a setup is only allowed for once in a run" {
+  var progress = started()
+  progress.report(text_press, 0, 4)
+  expect progress.reprints(100) == [0, 0]
+  progress.report(text_press, 0, 9)
+  expect progress.reprints(100) == [0, 3]
+  progress.report(text_press, 100, 0)
+  expect progress.reprints(100) == [0, 3]
+}
+
+test "a reprint pays again for the setup of each machine whose run has ended" {
+  var progress = started()
+  progress.report(text_press, 250, 10, ends_run: true)
+  progress.report(folder, 200, 15)
+  expect progress.reprints(100) == [0, 5 + 10]
+  progress.report(folder, 35, 0, ends_run: true)
+  expect progress.reprints(100) == [0, 5 + 10 + 10]
+}
+
+test "blank sheets don't hide a press run that ended early" {
+  var progress = started()
+  progress.report(text_press, 200, 1, ends_run: true)
+  expect progress.reprints(100) == [0, 50 + 10]
+}
+
+test "books spoiled in the binding are made up in every section" {
+  var progress = started()
+  progress.report(cover_press, 30, 10, ends_run: true)
+  progress.report(text_press, 250, 10, ends_run: true)
+  progress.report(folder, 240, 10, ends_run: true)
+  progress.report(binder, 110, 10, ends_run: true)
+  progress.report(trimmer, 50, 15)
+  expect progress.remaining(_ => only_setup).expected() == 95
+  expect progress.reprints(100) == [4 + 10, 30 + 10 + 10]
+}
+
+test "a run is the pallets of one setup" {
+  var progress = started()
+  progress.report(text_press, 100, 10)
+  progress.report(folder, 50, 1, ends_run: true)
+  progress.report(text_press, 20, 2)
+  progress.report(folder, 7, 3)
+  expect progress.ended_runs.map(run => (run.stop, run.good, run.spoiled)) == [(folder, 50, 1)]
+
+  progress.end_open_runs()
+  expect progress.ended_runs.map(run => (run.stop, run.good, run.spoiled)).sorted()
+    == [(text_press, 120, 12), (folder, 7, 3), (folder, 50, 1)]
+}
+
+type Small = Int where 0 <= it <= 40
+type AnyStop = Int where 0 <= it <= 4
+type BooksPerSet = Int where 1 <= it <= 3
+data Report { stop: AnyStop, good: Small, spoiled: Small, ends_run: Bool }
+
+// Runs each machine in turn, a piece at a time, spoiling what `loss` says. Returns the books made.
+fn finish_by_hand(take progress: Progress, loss: Loss, sheets: [Int]) -> Int {
+  for section, count in sheets { progress.apply(0, :paper(section, count)) }
+  for stop in 0..progress.stops.size {
+    var setup: Int = loss.setup, good = 0, spoiled = 0
+    if progress.open_runs.get(stop) is some(run) {
+      setup = if run.good > 0 { 0 } else { max(setup - run.spoiled, 0) }
+    }
+
+    for _ in 0..progress.floor.waiting(progress.stops[stop].place) {
+      is_behind = (spoiled - setup) * whole < (good + 1) * loss.millionths()
+      if is_behind { spoiled += 1 } else { good += 1 }
+    }
+
+    progress.report(stop, good, spoiled)
+  }
+
+  progress.floor.finished()
+}
+
+test "whatever has happened, the reprint finishes the job and a sheet less doesn't" (
+  reports: [Report; 12],
+  books_per_set: BooksPerSet,
+  quantity: Small,
+  percent: Small,
+) {
+  expected = Loss { setup: 3, running_percent: loss.Percent.units(percent * 10_000) }
+  var progress = Progress.new(booklet(books_per_set))
+  progress.apply(0, :paper(0, 30))
+  progress.apply(0, :paper(1, 90))
+  for report in reports.sorted_by(report => report.stop) {
+    waiting = progress.floor.waiting(progress.stops[report.stop].place)
+    good = min(report.good, waiting)
+    progress.report(report.stop, good, min(report.spoiled / 4, waiting - good), report.ends_run)
+  }
+
+  expect progress.remaining(_ => expected).expected() == finish_by_hand(progress, expected, [0, 0])
+
+  reprints = progress.reprints(quantity, expected)
+  expect finish_by_hand(progress, expected, reprints) >= quantity
+  for section, sheets in reprints {
+    if sheets == 0 { continue }
+    var fewer = copy reprints
+    fewer[section] -= 1
+    expect finish_by_hand(progress, expected, fewer) < quantity
+  }
+}
