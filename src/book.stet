@@ -65,6 +65,36 @@ pub fn Book.plan(self, quantity: Count) -> BookPlan? {
   BookPlan { sections, binding }
 }
 
+// `section` is a position in the book. `sheets` is none if there's no plan, as they're too many.
+pub data Shortage { section: Size, enough_for: Count, sheets: Count? }
+
+pub fn Book.shortages(self, quantity: Count) -> List<Shortage> {
+  // Each section that falls short is named, and no other is.
+  claim every at, section in @sections {
+    result.any(shortage => shortage.section == at) == (books_from(section, @binding, 0) < quantity)
+  }
+
+  claim every shortage in result {
+    shortage.section < @sections.size
+      and if shortage.sheets is some(sheets) {
+        is_least(sheets, @sections[shortage.section], @binding, quantity)
+      }
+  }
+
+  claim every shortage in result { (shortage.sheets is none) == (@plan(quantity) is none) }
+
+  plan = @plan(quantity)
+  var shortages = List<Shortage>()
+  for at, section in @sections {
+    enough_for = section.enough_for(@binding)
+    if enough_for >= quantity { continue }
+    sheets = plan.map(found => found.sections[at].supply)
+    shortages.push(Shortage { section: at, enough_for, sheets })
+  }
+
+  shortages
+}
+
 spec fn is_least(needed: Int, section: Section, binding: Line, quantity: Int) -> Bool {
   every sheets: Count {
     (books_from(section, binding, sheets) >= quantity) == (sheets >= needed)

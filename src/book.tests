@@ -42,3 +42,16 @@ test "a book that's cut from a double set needs half as many sets, rounded up" {
   book.binding.stages[0].cut_into = 2
   expect planned(book, 201).binding.supply == 101 + 10 + 2
 }
+
+test "a shortage names its section and its sheets" {
+  book = bound([printed(5000, 1), printed(3059, 3)])
+  expect book.shortages(1000) == [Shortage { section: 1, enough_for: 999, sheets: 51 }]
+  expect book.shortages(999).is_empty()
+}
+
+test "a shortage that's too large to count is still reported" {
+  var book = bound([printed(0, 1)])
+  wasteful = Stage { loss: Loss { setup: 0, running_percent: 1_000_000 }, cut_into: 1 }
+  book.binding.stages = List.filled(10, wasteful)
+  expect book.shortages(1000) == [Shortage { section: 0, enough_for: 0, sheets: none }]
+}
