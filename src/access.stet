@@ -93,3 +93,26 @@ pub fn machines() -> sql.Rows<Machine> { Machines.readable() }
 pub fn machines_to_edit(estimator: Estimator) -> sql.Writable<Machines, sql.Everyone> {
   Machines.whole().for_staff(estimator)
 }
+
+pub type Jobs {}
+
+Jobs is tables.Shared {
+  name = "job"
+  fixed = ["quantity", "layout"]
+}
+
+pub Jobs is row_ids.Table {
+  Key = Int
+  fn column() -> row_ids.Column { Jobs.whole().ids_in("id") }
+}
+
+pub fn jobs() -> sql.Writable<Jobs, sql.Everyone> { Jobs.rows() }
+
+pub type Entries {}
+
+Entries is tables.Shared {
+  name = "entry"
+  fixed = ["job_id", "recorded_by", "recorded_at"]
+}
+
+pub fn entries() -> sql.Writable<Entries, sql.Everyone> { Entries.rows() }

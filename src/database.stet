@@ -35,5 +35,23 @@ pub Migrations is db.Schema {
           running_percent numeric(7, 4) not null check (running_percent >= 0))
         """,
     ),
+    db.step(
+      "create_job",
+      """
+        create table job (
+          id bigserial primary key,
+          name text not null,
+          quantity bigint not null check (quantity > 0),
+          layout jsonb not null);
+        create table entry (
+          id bigserial primary key,
+          job_id bigint not null references job,
+          section text not null,
+          sheets bigint not null check (sheets >= 0),
+          recorded_by bigint not null references account,
+          recorded_at timestamptz not null default now());
+        create index entry_by_job on entry (job_id, id)
+        """,
+    ),
   ]
 }

@@ -36,7 +36,8 @@ fn has_distinct_names(sections: [Section]) -> Bool {
 // A book may have several papers, so `paper_id` says which one its losses are filed under.
 pub data Binding { paper_id: Int, steps: Steps }
 
-pub data Layout is Json { sections: Sections, binding: Binding? = none }
+pub data Layout { sections: Sections, binding: Binding? = none }
+pub Layout is Json { is_saved = true }
 
 // Losses are learned for each of these.
 pub data Pairing { machine_id: Int, paper_id: Int }
@@ -56,6 +57,10 @@ pub fn Layout.pairings(self) -> Set<Pairing> {
 
 fn pairings_of(steps: [Step], paper_id: Int) -> List<Pairing> {
   steps.map(step => Pairing { machine_id: step.machine_id, paper_id })
+}
+
+pub fn Layout.find_section(self, name: Str) -> Size? {
+  @sections.find_where(section => section.name == name)
 }
 
 pub fn Layout.binds_its_own_paper(self) -> Bool {

@@ -13,11 +13,13 @@ import ./accounts
 import ./catalog
 import ./database
 import ./estimates
+import ./jobs
 
 fn add_routes(edit router: http.Router<Text>) {
   accounts.add_routes(edit router)
   catalog.add_routes(edit router)
   estimates.add_routes(edit router)
+  jobs.add_routes(edit router)
   router.health("/healthz", () => true)
 }
 

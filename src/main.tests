@@ -154,3 +154,29 @@ test "an order that can't be made is refused" {
     expect estimate(100_000_000, flyer).text_at("code") == "too_many_sheets"
   })
 }
+
+// ## Jobs
+
+fn job_json(quantity: Int, made_as: Str) -> Text {
+  "\{\"name\": \"Annual report\", \"quantity\": {quantity}, {made_as}}"
+}
+
+fn start_job(quantity: Int, made_as: Str) -> Int {
+  admin().post("/jobs", job_json(quantity, made_as)).int_at("id")
+}
+
+test "a job starts with the paper of its estimate" {
+  with_shop(() => {
+    ann = add_operator("ann")
+    job = ann.get("/jobs/{start_job(1000, booklet)}")
+    expect job.text_at("status") == "enough" and job.json_at("shortages") == "[]"
+    expect job.int_at("expected") == 1000 and job.int_at("finished") == 0
+    expect job.int_at("sections.0.sheets") == 361 and job.int_at("sections.1.sheets") == 2223
+    expect job.int_at("sections.1.steps.0.waiting") == 2223
+    expect job.int_at("sections.1.steps.1.step") == 3 and job.int_at("binding.0.step") == 4
+
+    expect ann.post("/jobs", job_json(1, flyer)).status() == 403
+    expect admin().post("/jobs", job_json(100_000_000, flyer)).status() == 422
+    expect ann.get("/jobs/9").status() == 404
+  })
+}

@@ -1,0 +1,111 @@
+// What callers are shown of a job.
+import format { Flat }
+import json { Json }
+import server/row_ids { Id }
+import ./access { Jobs }
+import ./job_store { Job }
+import ./losses { Losses }
+import ./progress { Progress }
+
+type Status = enough | short | complete
+
+data Shortage { section: Text, sheets: Int?, enough_for: Int }
+Shortage is Json { writes_null = true }
+
+// Whether a job will finish. `expected` is how many books it comes to with no more paper.
+pub data Outlook is Json {
+  id: Id<Jobs>,
+  name: Text,
+  quantity: Int,
+  status: Status,
+  finished: Int,
+  expected: Int,
+  shortages: List<Shortage>,
+}
+
+// A section's name is part of its job's row.
+pub Outlook is row_ids.Searchable { skip shortages }
+
+pub fn outlook(job: Job, progress: Progress, losses: Losses) -> Outlook {
+  remaining = progress.remaining(pairing => losses.of(pairing))
+  shortages = remaining.shortages(job.quantity).map(shortage => Shortage {
+    section: job.layout.value.sections[shortage.section].name,
+    sheets: shortage.sheets,
+    enough_for: shortage.enough_for,
+  })
+
+  finished = progress.floor.finished()
+  status: Status = if not shortages.is_empty() {
+    :short
+  } else if finished >= job.quantity {
+    :complete
+  } else {
+    :enough
+  }
+
+  Outlook {
+    id: job.id,
+    name: job.name,
+    quantity: job.quantity,
+    status,
+    finished,
+    expected: remaining.expected(),
+    shortages,
+  }
+}
+
+pub data JobView is Json {
+  outlook: Flat<Outlook>,
+  sections: List<SectionView>,
+  binding: List<StepView>,
+}
+
+pub JobView is row_ids.Searchable { skip sections }
+
+// `sheets` is the paper that it has been issued and hasn't returned.
+data SectionView { name: Text, per_book: Int, sheets: Int, ready: Int, steps: List<StepView> }
+
+// Steps are numbered from 1 through the whole job, and operators report by those numbers.
+data StepView {
+  step: Int,
+  machine_id: Int,
+  paper_id: Int,
+  cut_into: Int,
+  waiting: Int,
+  good: Int,
+  spoiled: Int,
+}
+
+pub fn in_full(job: Job, progress: Progress, losses: Losses) -> JobView {
+  sections = job.layout.value.sections
+  JobView {
+    outlook: Flat(outlook(job, progress, losses)),
+    sections: List.filled_by(sections.size, at => SectionView {
+      name: sections[at].name,
+      per_book: sections[at].per_book,
+      sheets: progress.floor.sections[at].track.supplied,
+      ready: progress.floor.ready(at),
+      steps: steps_of(progress, at),
+    }),
+    binding: steps_of(progress, none),
+  }
+}
+
+fn steps_of(progress: Progress, section: Size?) -> List<StepView> {
+  var steps = List<StepView>()
+  for at, stop in progress.stops {
+    if stop.place.section != section { continue }
+    station = progress.floor.station(stop.place)
+    steps.push(StepView {
+      step: at + 1,
+      machine_id: stop.pairing.machine_id,
+      paper_id: stop.pairing.paper_id,
+      cut_into: station.cut_into,
+      waiting: progress.floor.waiting(stop.place),
+      good: station.good,
+      spoiled: station.spoiled,
+    })
+  }
+
+  steps
+}
