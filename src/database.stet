@@ -53,5 +53,20 @@ pub Migrations is db.Schema {
         create index entry_by_job on entry (job_id, id)
         """,
     ),
+    db.step(
+      "add_pallets",
+      """
+        alter table entry
+          alter section drop not null,
+          alter sheets drop not null,
+          add step bigint check (step > 0),
+          add good bigint check (good >= 0),
+          add spoiled bigint check (spoiled >= 0),
+          add ends_run boolean,
+          add constraint paper_or_pallet check (
+            (num_nonnulls(section, sheets), num_nonnulls(step, good, spoiled, ends_run))
+            in ((2, 0), (0, 4)))
+        """,
+    ),
   ]
 }

@@ -1,4 +1,5 @@
 // Jobs and their entries, as they're stored.
+import error
 import json { Json }
 import sql { Row }
 import server/db { Tx }
@@ -7,13 +8,22 @@ import server/row_ids { Id }
 import ./access { Jobs }
 import ./layout { Layout, Quantity }
 import ./progress { Amount, Entry, Progress }
+import ./track { NotEnough }
 
 pub data Job is Row { id: Id<Jobs>, name: Text, quantity: Quantity, layout: json.AsText<Layout> }
 
-// Blank sheets that were issued to a section, at the start or for a reprint.
-pub data Paper is Json, Row { section: Text, sheets: Amount }
+// Every write to a job or its entries starts here, so that they take turns, and entries' ids are in
+// the order that they were checked in.
+pub fn lock(edit tx: Tx, id: Int) -> Job { error.found(tx.find_for_update<Job>(access.jobs(), id)) }
 
-// Saves an entry, and returns its id.
+// Blank sheets that were issued to a section, at the start or for a reprint.
+pub data Paper is Json { section: Text, sheets: Amount }
+
+type StepNumber = Int where it >= 1
+
+pub data Pallet is Json { step: StepNumber, good: Amount, spoiled: Amount, ends_run: Bool = false }
+
+// Returns the entry's id.
 pub fn add_paper(edit tx: Tx, job: Job, paper: Paper, account: Str) -> Int {
   row.required(tx.execute_one<Int>("""
     insert into {access.entries()} (job_id, section, sheets, recorded_by)
@@ -21,21 +31,67 @@ pub fn add_paper(edit tx: Tx, job: Job, paper: Paper, account: Str) -> Int {
     """))
 }
 
-data EntryRow is Row { id: Int, paper: Paper }
+// Returns the entry's id.
+pub fn add_pallet(edit tx: Tx, job: Job, pallet: Pallet, account: Str) -> Int {
+  row.required(tx.execute_one<Int>("""
+    insert into {access.entries()} (job_id, step, good, spoiled, ends_run, recorded_by)
+    values ({job.id}, {pallet.step}, {pallet.good}, {pallet.spoiled}, {pallet.ends_run},
+      {account}::text::bigint)
+    returning id
+    """))
+}
 
+pub fn count_entries(edit tx: Tx, job: Job) -> Int {
+  row.required(tx.one<Int>("select count(*) from {access.entries()} where job_id = {job.id}"))
+}
+
+// It has either a Paper's fields or a Pallet's.
+data EntryRow is Row {
+  id: Int,
+  section: Text?,
+  sheets: Amount?,
+  step: StepNumber?,
+  good: Amount?,
+  spoiled: Amount?,
+  ends_run: Bool?,
+}
+
+fn EntryRow.entry(self, layout: Layout) -> Entry? {
+  if @section is some(name) { return :paper(try layout.find_section(name), try @sheets) }
+  :pallet(progress.Pallet {
+    stop: (try @step) - 1,
+    good: try @good,
+    spoiled: try @spoiled,
+    ends_run: try @ends_run,
+  })
+}
+
+pub data Overdrawn { step: Int, used: Int, waiting: Int }
+
+// Fails with Overdrawn at the first pallet that has more than was waiting at its step.
 pub fn replay(edit tx: Tx, job: Job) -> Progress {
-  rows = tx.all<EntryRow>(
-    "select id, section, sheets from {access.entries()} where job_id = {job.id} order by id"
-  )
-  layout = job.layout.value
-  var progress = Progress.new(layout)
+  rows = tx.all<EntryRow>("""
+    select id, section, sheets, step, good, spoiled, ends_run from {access.entries()}
+    where job_id = {job.id} order by id
+    """)
+
+  var replayed = Progress.new(job.layout.value)
   for stored in rows {
-    section =
-      layout.find_section(stored.paper.section) else panic("it was checked when it was saved")
-    progress.apply(stored.id, :paper(section, stored.paper.sheets)) catch _ {
-      panic("paper isn't refused")
+    entry = stored.entry(job.layout.value) else panic("an entry is checked before it's saved")
+    replayed.apply(stored.id, entry) catch NotEnough(e) {
+      :pallet(pallet) = entry else panic("only a pallet is refused")
+      fail Overdrawn {
+        step: pallet.stop + 1,
+        used: pallet.good + pallet.spoiled,
+        waiting: e.waiting,
+      }
     }
   }
 
-  progress
+  replayed
+}
+
+// Replays a job whose entries haven't changed since they were checked.
+pub fn progress_of(edit tx: Tx, job: Job) -> Progress {
+  replay(edit tx, job) catch Overdrawn(_) { panic("saved entries add up") }
 }

@@ -37,11 +37,11 @@ fn start_job(estimator: Estimator, edit tx: Tx, new: NewJob) -> Created<JobView>
     _ = job_store.add_paper(edit tx, job, paper, estimator.id)
   }
 
-  Created(job_views.in_full(job, job_store.replay(edit tx, job), expected))
+  Created(job_views.in_full(job, job_store.progress_of(edit tx, job), expected))
 }
 
 fn show_job(_: SignedIn<Text>, edit tx: Tx, id: Int) -> JobView {
   job = error.found(tx.find<Job>(access.jobs(), id))
   expected = losses.load(edit tx, job.layout.value.pairings())
-  job_views.in_full(job, job_store.replay(edit tx, job), expected)
+  job_views.in_full(job, job_store.progress_of(edit tx, job), expected)
 }

@@ -59,6 +59,10 @@ fn pairings_of(steps: [Step], paper_id: Int) -> List<Pairing> {
   steps.map(step => Pairing { machine_id: step.machine_id, paper_id })
 }
 
+pub fn Layout.step_count(self) -> Int {
+  @sections.sum(section => section.steps.size) + (@binding?.steps.size else 0)
+}
+
 pub fn Layout.find_section(self, name: Str) -> Size? {
   @sections.find_where(section => section.name == name)
 }

@@ -1,6 +1,7 @@
 // These tests run the real server beside an empty database, on a simulated network and clock.
 import json
 import keys { FakeKeys }
+import tasks
 import server/db { Schema }
 import server/scenarios { Reply, TestClient, anonymous, as_user }
 import server/test_db
@@ -178,5 +179,100 @@ test "a job starts with the paper of its estimate" {
     expect ann.post("/jobs", job_json(1, flyer)).status() == 403
     expect admin().post("/jobs", job_json(100_000_000, flyer)).status() == 422
     expect ann.get("/jobs/9").status() == 404
+  })
+}
+
+// ## Pallets
+
+// The steps of `booklet`.
+const cover_press = 1
+const text_press = 2
+const folder = 3
+const binder = 4
+
+fn pallet_json(step: Int, good: Int, spoiled: Int, ends_run: Bool = false) -> Text {
+  json.object()
+    .put("step", step)
+    .put("good", good)
+    .put("spoiled", spoiled)
+    .put("ends_run", ends_run)
+    .finish()
+}
+
+fn report(job: Int, step: Int, good: Int, spoiled: Int, ends_run: Bool = false) -> Reply {
+  admin().post("/jobs/{job}/pallets", pallet_json(step, good, spoiled, ends_run))
+}
+
+fn paper_json(section: Str, sheets: Int) -> Text {
+  json.object().text("section", section).put("sheets", sheets).finish()
+}
+
+fn issue(job: Int, section: Str, sheets: Int) -> Reply {
+  admin().post("/jobs/{job}/paper", paper_json(section, sheets))
+}
+
+test "a job that falls short is told what to reprint, and that finishes it" {
+  with_shop(() => {
+    job = start_job(1000, booklet)
+    expect report(job, cover_press, 255, 106).text_at("job.status") == "enough"
+    expect report(job, text_press, 2081, 142).text_at("job.status") == "enough"
+
+    // The folder leaves the text 60 short, which takes 61 printed sheets and 63 blank ones.
+    warned = report(job, folder, 1980, 101)
+    expect warned.text_at("job.status") == "short" and warned.int_at("job.expected") == 970
+    expect warned.json_at("job.shortages") == `[{"section":"text","sheets":63,"enough_for":970}]`
+
+    expect issue(job, "text", 62).int_at("job.shortages.0.sheets") == 1
+    expect issue(job, "text", 1).text_at("job.status") == "enough"
+    expect report(job, text_press, 61, 2).status() == 201
+    expect report(job, folder, 60, 1).status() == 201
+
+    done = report(job, binder, 1000, 20)
+    expect done.text_at("job.status") == "complete" and done.int_at("job.finished") == 1000
+  })
+}
+
+test "an entry that doesn't fit the job is refused, and leaves nothing behind" {
+  with_shop(() => {
+    job = start_job(1000, booklet)
+    _ = report(job, text_press, 500, 100)
+    before = admin().get("/jobs/{job}").body
+
+    expect report(job, folder, 490, 11).text_at("error")
+      == "Step 3 would use 501 pieces, when only 500 were waiting there."
+    expect report(job, binder, 1, 0).text_at("code") == "more_than_waiting"
+    expect report(job, 5, 0, 0).text_at("code") == "unknown_step"
+    expect report(job, 0, 0, 0).status() == 400 and report(job, folder, -1, 0).status() == 400
+    expect report(9, folder, 0, 0).status() == 404
+    expect issue(job, "index", 1).text_at("code") == "unknown_section"
+    expect admin().get("/jobs/{job}").body == before
+  })
+}
+
+test "operators who report at once can't use the same pieces" {
+  with_shop(() => {
+    job = start_job(1000, booklet)
+    _ = report(job, text_press, 500, 100)
+    operators = [add_operator("ann"), add_operator("bo"), add_operator("cy")]
+    statuses = tasks.map_index(3, at => {
+      operators[at].post("/jobs/{job}/pallets", pallet_json(folder, 190, 10)).status()
+    })
+
+    expect statuses.sorted() == [201, 201, 409]
+    expect admin().get("/jobs/{job}").int_at("sections.1.steps.1.waiting") == 100
+  })
+}
+
+test "a retry doesn't count a pallet twice, even if a reply is lost" {
+  set_time_limit(120s)
+  with_shop(() => {
+    job = start_job(1000, flyer)
+    ann = add_operator("ann").with_header("idempotency-key", "pallet 1")
+    _ = simulate(
+      only: [:lost_reply],
+      () => ann.post("/jobs/{job}/pallets", pallet_json(1, 300, 100)),
+    )
+    expect ann.post("/jobs/{job}/pallets", pallet_json(1, 300, 100)).status() == 201
+    expect admin().get("/jobs/{job}").int_at("sections.0.steps.0.good") == 300
   })
 }

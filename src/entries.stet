@@ -1,0 +1,69 @@
+// Recording a job's pallets and extra paper. Each reply says whether the job still has enough.
+import error
+import json { Json }
+import server/db { Tx }
+import server/http { Created, SignedIn }
+import server/verbs { Verbs }
+import ./job_store { Job, Overdrawn, Pallet, Paper }
+import ./job_views { Outlook }
+import ./losses
+
+pub fn add_routes(edit router: http.Router<Text>) {
+  router.change("POST /jobs/:id/pallets", add_pallet)
+  router.change("POST /jobs/:id/paper", add_paper)
+}
+
+// Every request replays its job's entries. With the limits on an entry and on a line's cuts, this
+// also keeps every total within an Int.
+const max_entries = 20_000
+
+data Recorded is Json { entry_id: Int, job: Outlook }
+
+fn add_pallet(caller: SignedIn<Text>, edit tx: Tx, id: Int, pallet: Pallet) -> Created<Recorded> {
+  job = lock_to_add(edit tx, id)
+  check_pallet(job, pallet)
+  entry_id = job_store.add_pallet(edit tx, job, pallet, caller.id)
+  Created(settle(edit tx, job, entry_id))
+}
+
+fn add_paper(caller: SignedIn<Text>, edit tx: Tx, id: Int, paper: Paper) -> Created<Recorded> {
+  job = lock_to_add(edit tx, id)
+  check_paper(job, paper)
+  entry_id = job_store.add_paper(edit tx, job, paper, caller.id)
+  Created(settle(edit tx, job, entry_id))
+}
+
+fn lock_to_add(edit tx: Tx, id: Int) -> Job {
+  job = job_store.lock(edit tx, id)
+  if job_store.count_entries(edit tx, job) >= max_entries {
+    fail error.conflict("A job can have {max_entries} entries.", code: "too_many_entries")
+  }
+
+  job
+}
+
+fn check_pallet(job: Job, pallet: Pallet) {
+  steps = job.layout.value.step_count()
+  if pallet.step > steps {
+    fail error.new(422, "The job's last step is {steps}.", code: "unknown_step")
+  }
+}
+
+fn check_paper(job: Job, paper: Paper) {
+  if job.layout.value.find_section(paper.section) is none {
+    fail error.new(422, "The job has no section of that name.", code: "unknown_section")
+  }
+}
+
+// Follows each change to a job's entries, and rolls it back if they no longer add up.
+fn settle(edit tx: Tx, job: Job, entry_id: Int) -> Recorded {
+  progress = job_store.replay(edit tx, job) catch Overdrawn(e) {
+    fail error.conflict(
+      "Step {e.step} would use {e.used} pieces, when only {e.waiting} were waiting there.",
+      code: "more_than_waiting",
+    )
+  }
+
+  expected = losses.load(edit tx, job.layout.value.pairings())
+  Recorded { entry_id, job: job_views.outlook(job, progress, expected) }
+}
