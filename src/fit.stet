@@ -1,0 +1,114 @@
+// Fits a setup loss and a running loss to a machine's runs on one paper. It goes by medians (the
+// Theil-Sen line), since with averages one wrecked run would spoil every later estimate.
+import json { Json }
+import ./loss { Count, Loss, Percent, whole }
+
+// Far more than a job's entries can add up to, and few enough that their millionths fit in an Int.
+pub type Total = Int where 0 <= it <= 9_000_000_000_000
+
+// A run that made nothing never finished its setup, so it says nothing about either loss.
+pub data Run { good: Total, spoiled: Total } where good >= 1
+
+// - `starting`: there are no runs, so it's the machine's starting loss.
+// - `scaled`: the runs can't tell the two losses apart, so they keep their starting proportions.
+// - `fitted`: both come from the runs.
+pub type Basis = starting | scaled | fitted
+
+pub data Fit is Json { loss: Loss, basis: Basis, runs: Int }
+
+pub fn fit(runs: [Run], starting: Loss) -> Fit {
+  claim if runs.is_empty() { result.loss == starting }
+
+  // It allows for all that most of the runs spoiled.
+  claim if not runs.is_empty() {
+    runs.count(run => excess(run, result.loss.millionths()) <= result.loss.setup) * 2 > runs.size
+  }
+
+  // At least half of the runs bear out each loss, so a few wrecks can't drive it up.
+  claim runs.count(run => run.spoiled >= result.loss.setup) * 2 >= runs.size
+  claim runs.count(run => share(run) >= result.loss.millionths()) * 2 >= runs.size
+
+  if runs.is_empty() { return Fit { loss: starting, basis: :starting, runs: 0 } }
+
+  slope = median_slope(runs)
+  proposed = slope else median(runs.map(run => scaled_rate(run, starting)))
+
+  // A line that's steeper than this would need a setup loss below zero.
+  steepest = median(runs.map(run => share(run)))
+  rate: Count = min(proposed, steepest)
+  setup = median(runs.map(run => excess(run, rate)))
+
+  proof weaker_test_counts_more(runs, run => share(run) >= steepest, run => share(run) >= rate)
+  proof weaker_test_counts_more(
+    runs,
+    run => excess(run, rate) >= setup,
+    run => run.spoiled >= setup,
+  )
+  Fit {
+    loss: Loss { setup, running_percent: Percent.units(rate) },
+    basis: if slope is none { :scaled } else { :fitted },
+    runs: runs.size,
+  }
+}
+
+// All that a run spoiled, in millionths of its good pieces.
+fn share(run: Run) -> Count {
+  claim (result - 1) * run.good < run.spoiled * whole <= result * run.good
+
+  (run.spoiled * whole).ceil_div(run.good)
+}
+
+// What a run spoiled beyond a running loss of `rate` millionths.
+fn excess(run: Run, rate: Count) -> Count {
+  claim result == max(run.spoiled - (run.good * rate + whole - 1) / whole, 0)
+
+  running = (i128(run.good) * rate + whole - 1) / whole
+  if running >= run.spoiled { 0 } else { run.spoiled - Int(running) }
+}
+
+// Returns none if the runs are too alike in length, or if the longer ones spoiled less.
+fn median_slope(runs: [Run]) -> Count? {
+  var slopes = List<Int>()
+  for shorter in runs {
+    for longer in runs {
+      if not are_far_apart(shorter, longer) { continue }
+      slopes.push(((longer.spoiled - shorter.spoiled) * whole).ceil_div(longer.good - shorter.good))
+    }
+  }
+
+  slopes.sort()
+  Count.of(try slopes.get(slopes.size / 2))
+}
+
+// Between closer runs, the luck of the setup would swamp the running loss.
+fn are_far_apart(shorter: Run, longer: Run) -> Bool {
+  longer.good - shorter.good >= max(500, shorter.good.ceil_div(2))
+}
+
+// The starting rate, scaled by how this run did against the starting loss.
+fn scaled_rate(run: Run, starting: Loss) -> Count {
+  if starting.millionths() == 0 { return 0 }
+  predicted = starting.spoiled(run.good) else panic("a starting rate is at most 100%")
+  starting.millionths().mul_div(run.spoiled, predicted, :ceiling)
+    else panic("a starting rate is at most 100%")
+}
+
+// Of two in the middle it returns the higher, since running short costs more than spare paper.
+fn median(values: [Count]) -> Count {
+  require not values.is_empty()
+
+  claim values.count(value => value <= result) * 2 > values.size
+  claim values.count(value => value >= result) * 2 >= values.size
+
+  values.sorted()[values.size / 2]
+}
+
+proof fn weaker_test_counts_more(runs: [Run], strong: fn(Run) -> Bool, weak: fn(Run) -> Bool) {
+  require every run in runs {
+    if strong(run) { weak(run) }
+  }
+
+  claim runs.count(strong) <= runs.count(weak)
+
+  if not runs.is_empty() { weaker_test_counts_more(runs[..runs.size - 1], strong, weak) }
+}
