@@ -116,3 +116,8 @@ Entries is tables.Shared {
 }
 
 pub fn entries() -> sql.Writable<Entries, sql.Everyone> { Entries.rows() }
+
+pub type Runs {}
+Runs is tables.Shared { name = "run" }
+
+pub fn runs() -> sql.Writable<Runs, sql.Everyone> { Runs.rows() }

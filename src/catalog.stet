@@ -6,7 +6,10 @@ import server/http { Created, SignedIn }
 import server/owned
 import server/verbs { Verbs }
 import ./access { Estimator, Machine, Paper }
+import ./fit { Fit }
+import ./layout { Pairing }
 import ./loss { Percent }
+import ./losses
 import ./names { Name }
 
 pub fn add_routes(edit router: http.Router<Text>) {
@@ -15,6 +18,7 @@ pub fn add_routes(edit router: http.Router<Text>) {
   router.read("GET /machines", list_machines)
   router.change("POST /machines", add_machine)
   router.change("PUT /machines/:id", change_machine)
+  router.query("GET /machines/:machine_id/losses/:paper_id", show_loss)
 }
 
 type Paging = owned.Wanted<100>
@@ -60,4 +64,11 @@ fn change_machine(estimator: Estimator, edit tx: Tx, id: Int, new: NewMachine) -
       running_percent = {new.starting_loss.running_percent}
     where id = {id} returning *
     """))
+}
+
+fn show_loss(_: SignedIn<Text>, edit tx: Tx, machine_id: Int, paper_id: Int) -> Fit {
+  _ = error.found(tx.find<Machine>(access.machines(), machine_id))
+  _ = error.found(tx.find<Paper>(access.papers(), paper_id))
+  pairing = Pairing { machine_id, paper_id }
+  losses.load(edit tx, Set.of([pairing])).fit_of(pairing)
 }

@@ -68,5 +68,19 @@ pub Migrations is db.Schema {
             in ((2, 0), (0, 4)))
         """,
     ),
+    db.step(
+      "create_run",
+      """
+        create table run (
+          last_entry bigint primary key references entry,
+          job_id bigint not null references job,
+          machine_id bigint not null references machine,
+          paper_id bigint not null references paper,
+          good bigint not null check (good > 0),
+          spoiled bigint not null check (spoiled >= 0));
+        create index run_by_job on run (job_id);
+        create index run_by_pairing on run (machine_id, paper_id, last_entry)
+        """,
+    ),
   ]
 }

@@ -64,6 +64,7 @@ fn settle(edit tx: Tx, job: Job, entry_id: Int) -> Recorded {
     )
   }
 
+  losses.learn(edit tx, job.id.value, progress)
   expected = losses.load(edit tx, job.layout.value.pairings())
   Recorded { entry_id, job: job_views.outlook(job, progress, expected) }
 }

@@ -6,9 +6,9 @@ import server/db { Tx }
 import server/http { SignedIn }
 import server/verbs { Verbs }
 import ./book { BookPlan }
+import ./fit { Fit }
 import ./layout { Layout, Pairing, Quantity, Step, max_amount }
 import ./line { Plan }
-import ./loss { Loss }
 import ./losses { Losses }
 
 pub fn add_routes(edit router: http.Router<Text>) { router.query("POST /estimates", estimate) }
@@ -41,7 +41,7 @@ data Estimate is Json {
 
 data PaperEstimate { paper_id: Int, sheets: Int }
 data SectionEstimate { name: Text, paper_id: Int, sheets: Int, steps: List<StepEstimate> }
-data StepEstimate { machine_id: Int, good: Int, spoiled: Int, loss: Loss }
+data StepEstimate { machine_id: Int, good: Int, spoiled: Int, fit: Flat<Fit> }
 
 fn estimate(_: SignedIn<Text>, edit tx: Tx, order: Order) -> Estimate {
   layout = order.layout.value
@@ -71,6 +71,6 @@ fn show_steps(steps: [Step], paper_id: Int, plan: Plan, expected: Losses) -> Lis
     machine_id: steps[at].machine_id,
     good: plan.passes[at].good,
     spoiled: plan.passes[at].spoiled,
-    loss: expected.of(Pairing { machine_id: steps[at].machine_id, paper_id }),
+    fit: Flat(expected.fit_of(Pairing { machine_id: steps[at].machine_id, paper_id })),
   })
 }

@@ -1,15 +1,23 @@
-// The loss to expect of each machine on each paper.
+// The loss to expect of each machine on each paper, and the runs that it's learned from.
 import error
+import sql { Row }
 import server/db { Tx }
 import ./access { Machine }
+import ./fit { Fit, Total }
 import ./layout { Pairing }
 import ./loss { Loss }
+import ./progress { Progress }
 
-pub type Losses { by_pairing: Map<Pairing, Loss> }
+// Machines wear and get serviced, so only this many of the latest runs count.
+const recent_runs = 30
 
-pub fn Losses.of(self, pairing: Pairing) -> Loss {
+pub type Losses { by_pairing: Map<Pairing, Fit> }
+
+pub fn Losses.fit_of(self, pairing: Pairing) -> Fit {
   @by_pairing.get(pairing) else panic("the losses were loaded for this layout")
 }
+
+pub fn Losses.of(self, pairing: Pairing) -> Loss { @fit_of(pairing).loss }
 
 // Fails with 422 if a machine or a paper doesn't exist.
 pub fn load(edit tx: Tx, wanted: Set<Pairing>) -> Losses {
@@ -19,15 +27,65 @@ pub fn load(edit tx: Tx, wanted: Set<Pairing>) -> Losses {
   starting_losses = Map.of(machines, machine => (machine.id.value, machine.starting_loss))
   papers = Set.of(tx.all<Int>("select id from {access.papers()} where id = any({paper_ids})"))
 
-  var by_pairing = Map<Pairing, Loss>()
+  var runs = Map<Pairing, List<fit.Run>>()
+  for run in load_recent_runs(edit tx, machine_ids, paper_ids) {
+    pairing = Pairing { machine_id: run.machine_id, paper_id: run.paper_id }
+    runs.get_or_insert(pairing, []).push(fit.Run { good: run.good, spoiled: run.spoiled })
+  }
+
+  var by_pairing = Map<Pairing, Fit>()
   for pairing in wanted {
     if not papers.has(pairing.paper_id) {
       fail error.new(422, "There's no paper {pairing.paper_id}.", code: "unknown_paper")
     }
 
-    by_pairing[pairing] = starting_losses.get(pairing.machine_id)
+    starting = starting_losses.get(pairing.machine_id)
       else fail error.new(422, "There's no machine {pairing.machine_id}.", code: "unknown_machine")
+    by_pairing[pairing] = fit.fit(runs.get(pairing) else [], starting)
   }
 
   Losses { by_pairing }
+}
+
+data RunRow is Row {
+  last_entry: Int,
+  job_id: Int,
+  machine_id: Int,
+  paper_id: Int,
+  good: Total,
+  spoiled: Total,
+}
+
+// The two lists pair up by position.
+fn load_recent_runs(edit tx: Tx, machine_ids: [Int], paper_ids: [Int]) -> List<RunRow> {
+  tx.all<RunRow>("""
+    select recent.*
+    from unnest({machine_ids}::bigint[], {paper_ids}::bigint[]) wanted (machine_id, paper_id),
+      lateral (
+        select * from {access.runs()}
+        where run.machine_id = wanted.machine_id and run.paper_id = wanted.paper_id
+        order by run.last_entry desc limit {recent_runs}) recent
+    """)
+}
+
+// Makes a job's stored runs agree with its entries. The caller has to hold the job's lock.
+pub fn learn(edit tx: Tx, job_id: Int, progress: Progress) {
+  var ended = Set<RunRow>()
+  for run in progress.ended_runs {
+    if run.good == 0 { continue }
+    pairing = progress.stops[run.stop].pairing
+    ended.add(RunRow {
+      last_entry: run.last_entry,
+      job_id,
+      machine_id: pairing.machine_id,
+      paper_id: pairing.paper_id,
+      good: run.good,
+      spoiled: run.spoiled,
+    })
+  }
+
+  stored = Set.of(tx.all<RunRow>("select * from {access.runs()} where job_id = {job_id}"))
+  stale = stored.difference(ended).map(run => run.last_entry)
+  tx.execute("delete from {access.runs()} where last_entry = any({stale})")
+  _ = tx.insert_all(access.runs(), ended.difference(stored).keys())
 }

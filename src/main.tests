@@ -276,3 +276,66 @@ test "a retry doesn't count a pallet twice, even if a reply is lost" {
     expect admin().get("/jobs/{job}").int_at("sections.0.steps.0.good") == 300
   })
 }
+
+// ## Learning
+
+// As "setup, running percent, basis, runs".
+fn loss_of(machine: Int, paper: Int) -> Text {
+  reply = admin().get("/machines/{machine}/losses/{paper}")
+  loss = "{reply.int_at("loss.setup")}, {reply.json_at("loss.running_percent")}"
+  "{loss}, {reply.text_at("basis")}, {reply.int_at("runs")}"
+}
+
+const starting_press: Str = "100, 2.0000, starting, 0"
+
+fn print_flyers(good: Int, spoiled: Int) {
+  expect report(start_job(100_000, flyer), 1, good, spoiled, ends_run: true).status() == 201
+}
+
+test "a machine's losses are learned for each paper, from runs that have ended" {
+  with_shop(() => {
+    job = start_job(1000, flyer)
+    _ = report(job, 1, 400, 66)
+    expect loss_of(1, 1) == starting_press
+    _ = report(job, 1, 600, 9, ends_run: true)
+    expect loss_of(1, 1) == "62, 1.2500, scaled, 1"
+
+    print_flyers(5000, 135)
+    expect loss_of(1, 1) == "60, 1.5000, fitted, 2"
+    expect loss_of(1, 2) == starting_press and loss_of(2, 1) == "20, 1.0000, starting, 0"
+
+    reply = estimate(10_000, flyer)
+    expect reply.int_at("sections.0.sheets") == 10_210
+    expect reply.text_at("sections.0.steps.0.basis") == "fitted"
+    expect admin().get("/machines/1/losses/9").status() == 404
+    expect admin().get("/machines/9/losses/1").status() == 404
+  })
+}
+
+test "a run that made nothing isn't learned from" {
+  with_shop(() => {
+    print_flyers(0, 30)
+    expect loss_of(1, 1) == starting_press
+  })
+}
+
+test "only the latest 30 runs count" {
+  set_time_limit(120s)
+  with_shop(() => {
+    job = start_job(100_000, flyer)
+    for run in 0..46 {
+      _ = issue(job, "flyer", 2000)
+      _ = report(job, 1, 1000, if run < 30 { 240 } else { 60 }, ends_run: true)
+    }
+
+    expect loss_of(1, 1) == "50, 1.0000, scaled, 30"
+  })
+}
+
+test "what one job teaches can put another one short" {
+  with_shop(() => {
+    waiting = start_job(1000, flyer)
+    print_flyers(1000, 180)
+    expect admin().get("/jobs/{waiting}").int_at("shortages.0.sheets") == 60
+  })
+}
