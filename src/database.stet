@@ -82,5 +82,13 @@ pub Migrations is db.Schema {
         create index run_by_pairing on run (machine_id, paper_id, last_entry)
         """,
     ),
+    db.step(
+      "add_corrections",
+      """
+        alter table entry
+          add corrected_by bigint references account,
+          add corrected_at timestamptz
+        """,
+    ),
   ]
 }

@@ -1,16 +1,22 @@
-// Recording a job's pallets and extra paper. Each reply says whether the job still has enough.
+// Recording and correcting a job's pallets and paper. Each write's reply says whether the job still
+// has enough.
 import error
 import json { Json }
-import server/db { Tx }
+import server/db { Page, Tx }
 import server/http { Created, SignedIn }
+import server/owned
 import server/verbs { Verbs }
-import ./job_store { Job, Overdrawn, Pallet, Paper }
+import ./job_store { Job, Overdrawn, Pallet, Paper, SignedEntry }
 import ./job_views { Outlook }
 import ./losses
+import ./access
 
 pub fn add_routes(edit router: http.Router<Text>) {
   router.change("POST /jobs/:id/pallets", add_pallet)
   router.change("POST /jobs/:id/paper", add_paper)
+  router.change("PUT /jobs/:id/pallets/:entry_id", correct_pallet)
+  router.change("PUT /jobs/:id/paper/:entry_id", correct_paper)
+  router.query("GET /jobs/:id/entries", list_entries)
 }
 
 // Every request replays its job's entries. With the limits on an entry and on a line's cuts, this
@@ -31,6 +37,42 @@ fn add_paper(caller: SignedIn<Text>, edit tx: Tx, id: Int, paper: Paper) -> Crea
   check_paper(job, paper)
   entry_id = job_store.add_paper(edit tx, job, paper, caller.id)
   Created(settle(edit tx, job, entry_id))
+}
+
+fn correct_pallet(
+  caller: SignedIn<Text>,
+  edit tx: Tx,
+  id: Int,
+  entry_id: Int,
+  pallet: Pallet,
+) -> Recorded {
+  job = job_store.lock(edit tx, id)
+  check_pallet(job, pallet)
+  job_store.correct_pallet(edit tx, job, entry_id, pallet, caller.id)
+  settle(edit tx, job, entry_id)
+}
+
+fn correct_paper(
+  caller: SignedIn<Text>,
+  edit tx: Tx,
+  id: Int,
+  entry_id: Int,
+  paper: Paper,
+) -> Recorded {
+  job = job_store.lock(edit tx, id)
+  check_paper(job, paper)
+  job_store.correct_paper(edit tx, job, entry_id, paper, caller.id)
+  settle(edit tx, job, entry_id)
+}
+
+fn list_entries(
+  _: SignedIn<Text>,
+  edit tx: Tx,
+  id: Int,
+  paging: owned.Wanted<100>,
+) -> Page<SignedEntry> {
+  job = error.found(tx.find<Job>(access.jobs(), id))
+  job_store.list_entries(edit tx, job, paging.page())
 }
 
 fn lock_to_add(edit tx: Tx, id: Int) -> Job {

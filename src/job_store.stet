@@ -1,5 +1,6 @@
 // Jobs and their entries, as they're stored.
 import error
+import format { Flat }
 import json { Json }
 import sql { Row }
 import server/db { Tx }
@@ -41,12 +42,32 @@ pub fn add_pallet(edit tx: Tx, job: Job, pallet: Pallet, account: Str) -> Int {
     """))
 }
 
+// Fails with 404 unless the entry is one of this job's issues of paper.
+pub fn correct_paper(edit tx: Tx, job: Job, entry_id: Int, paper: Paper, account: Str) {
+  tx.must_change("""
+    update {access.entries()}
+    set section = {paper.section}, sheets = {paper.sheets},
+      corrected_by = {account}::text::bigint, corrected_at = now()
+    where id = {entry_id} and job_id = {job.id} and sheets is not null
+    """)
+}
+
+// Fails with 404 unless the entry is one of this job's pallets.
+pub fn correct_pallet(edit tx: Tx, job: Job, entry_id: Int, pallet: Pallet, account: Str) {
+  tx.must_change("""
+    update {access.entries()}
+    set step = {pallet.step}, good = {pallet.good}, spoiled = {pallet.spoiled},
+      ends_run = {pallet.ends_run}, corrected_by = {account}::text::bigint, corrected_at = now()
+    where id = {entry_id} and job_id = {job.id} and step is not null
+    """)
+}
+
 pub fn count_entries(edit tx: Tx, job: Job) -> Int {
   row.required(tx.one<Int>("select count(*) from {access.entries()} where job_id = {job.id}"))
 }
 
 // It has either a Paper's fields or a Pallet's.
-data EntryRow is Row {
+data EntryRow is Json, Row {
   id: Int,
   section: Text?,
   sheets: Amount?,
@@ -64,6 +85,18 @@ fn EntryRow.entry(self, layout: Layout) -> Entry? {
     spoiled: try @spoiled,
     ends_run: try @ends_run,
   })
+}
+
+pub data SignedEntry is Json, Row {
+  entry: Flat<EntryRow>,
+  recorded_by: Int,
+  recorded_at: Moment,
+  corrected_by: Int?,
+  corrected_at: Moment?,
+}
+
+pub fn list_entries(edit tx: Tx, job: Job, wanted: db.PageRequest) -> db.Page<SignedEntry> {
+  tx.page<SignedEntry>(access.entries().where("job_id = {job.id}"), "id", wanted)
 }
 
 pub data Overdrawn { step: Int, used: Int, waiting: Int }

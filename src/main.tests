@@ -339,3 +339,55 @@ test "what one job teaches can put another one short" {
     expect admin().get("/jobs/{waiting}").int_at("shortages.0.sheets") == 60
   })
 }
+
+// ## Corrections
+
+test "correcting a pallet mends the warning and what was learned" {
+  with_shop(() => {
+    (job, ann) = (start_job(1000, flyer), add_operator("ann"))
+    mistyped = report(job, 1, 100, 120, ends_run: true)
+    expect mistyped.text_at("job.status") == "short" and loss_of(1, 1) == "117, 2.3530, scaled, 1"
+
+    path = "/jobs/{job}/pallets/{mistyped.int_at("entry_id")}"
+    expect ann.put(path, pallet_json(1, 1000, 120, true)).text_at("job.status") == "complete"
+    expect loss_of(1, 1) == "100, 2.0000, scaled, 1"
+
+    entries = ann.get("/jobs/{job}/entries")
+    expect entries.int_at("items.size") == 2 and entries.int_at("items.0.sheets") == 1120
+    expect entries.int_at("items.1.good") == 1000
+    expect entries.int_at("items.1.recorded_by") == 1
+      and entries.int_at("items.1.corrected_by") == 2
+
+    // A pallet that never was is corrected to nothing.
+    expect ann.put(path, pallet_json(1, 0, 0)).text_at("job.status") == "enough"
+    expect loss_of(1, 1) == starting_press
+  })
+}
+
+test "a correction can't take away what a later step has used" {
+  with_shop(() => {
+    job = start_job(1000, booklet)  // Its paper is entries 1 and 2.
+    path = "/jobs/{job}/pallets/{report(job, text_press, 500, 100).int_at("entry_id")}"
+    _ = report(job, folder, 400, 20)
+
+    expect admin().put(path, pallet_json(text_press, 419, 100)).status() == 409
+    expect admin().put(path, pallet_json(text_press, 420, 100)).status() == 200
+    expect admin().put("/jobs/{job}/paper/2", paper_json("text", 519)).status() == 409
+    expect admin().put("/jobs/{job}/paper/2", paper_json("text", 520)).text_at("job.status")
+      == "short"
+  })
+}
+
+test "a correction has to name an entry of that job and that kind" {
+  with_shop(() => {
+    (job, other) = (start_job(1000, flyer), start_job(1000, flyer))  // Their paper is 1 and 2.
+    pallet = report(job, 1, 500, 100).int_at("entry_id")
+
+    expect admin().put("/jobs/{other}/pallets/{pallet}", pallet_json(1, 0, 0)).status() == 404
+    expect admin().put("/jobs/{other}/paper/1", paper_json("flyer", 2000)).status() == 404
+    expect admin().put("/jobs/{job}/paper/{pallet}", paper_json("flyer", 1)).status() == 404
+    expect admin().put("/jobs/{job}/pallets/1", pallet_json(1, 0, 0)).status() == 404
+    expect admin().put("/jobs/{job}/pallets/{pallet}", pallet_json(2, 0, 0)).status() == 422
+    expect admin().put("/jobs/{job}/paper/1", paper_json("index", 2000)).status() == 422
+  })
+}
