@@ -90,5 +90,12 @@ pub Migrations is db.Schema {
           add corrected_at timestamptz
         """,
     ),
+    db.step(
+      "add_closing",
+      """
+        alter table job add is_closed boolean not null default false;
+        create index job_by_closed on job (is_closed, id)
+        """,
+    ),
   ]
 }

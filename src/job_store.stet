@@ -11,7 +11,13 @@ import ./layout { Layout, Quantity }
 import ./progress { Amount, Entry, Progress }
 import ./track { NotEnough }
 
-pub data Job is Row { id: Id<Jobs>, name: Text, quantity: Quantity, layout: json.AsText<Layout> }
+pub data Job is Row {
+  id: Id<Jobs>,
+  name: Text,
+  quantity: Quantity,
+  layout: json.AsText<Layout>,
+  is_closed: Bool,
+}
 
 // Every write to a job or its entries starts here, so that they take turns, and entries' ids are in
 // the order that they were checked in.
@@ -121,6 +127,7 @@ pub fn replay(edit tx: Tx, job: Job) -> Progress {
     }
   }
 
+  if job.is_closed { replayed.end_open_runs() }
   replayed
 }
 

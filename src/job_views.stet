@@ -7,7 +7,7 @@ import ./job_store { Job }
 import ./losses { Losses }
 import ./progress { Progress }
 
-type Status = enough | short | complete
+type Status = enough | short | complete | closed
 
 data Shortage { section: Text, sheets: Int?, enough_for: Int }
 Shortage is Json { writes_null = true }
@@ -27,6 +27,19 @@ pub data Outlook is Json {
 pub Outlook is row_ids.Searchable { skip shortages }
 
 pub fn outlook(job: Job, progress: Progress, losses: Losses) -> Outlook {
+  finished = progress.floor.finished()
+  closed = Outlook {
+    id: job.id,
+    name: job.name,
+    quantity: job.quantity,
+    status: :closed,
+    finished,
+    expected: finished,
+    shortages: [],
+  }
+
+  if job.is_closed { return closed }
+
   remaining = progress.remaining(pairing => losses.of(pairing))
   shortages = remaining.shortages(job.quantity).map(shortage => Shortage {
     section: job.layout.value.sections[shortage.section].name,
@@ -34,24 +47,14 @@ pub fn outlook(job: Job, progress: Progress, losses: Losses) -> Outlook {
     enough_for: shortage.enough_for,
   })
 
-  finished = progress.floor.finished()
-  status: Status = if not shortages.is_empty() {
-    :short
-  } else if finished >= job.quantity {
-    :complete
-  } else {
-    :enough
-  }
+  status = open_status(is_short: not shortages.is_empty(), is_done: finished >= job.quantity)
+  Outlook { ..closed, status, expected: remaining.expected(), shortages }
+}
 
-  Outlook {
-    id: job.id,
-    name: job.name,
-    quantity: job.quantity,
-    status,
-    finished,
-    expected: remaining.expected(),
-    shortages,
-  }
+table open_status(is_short: Bool, is_done: Bool) -> Status {
+  true  | _     => :short
+  false | true  => :complete
+  false | false => :enough
 }
 
 pub data JobView is Json {

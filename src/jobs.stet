@@ -1,15 +1,16 @@
-// Starting jobs, and looking at them.
+// Starting and closing jobs, and looking at them.
 import error
 import format { Flat }
 import json { Json }
-import server/db { Tx }
+import server/db { Page, Tx }
 import server/http { Created, SignedIn }
+import server/owned
 import server/row
 import server/verbs { Verbs }
 import ./access { Estimator }
 import ./estimates
 import ./job_store { Job, Paper }
-import ./job_views { JobView }
+import ./job_views { JobView, Outlook }
 import ./layout { Layout, Quantity }
 import ./losses
 import ./names { Name }
@@ -17,6 +18,9 @@ import ./names { Name }
 pub fn add_routes(edit router: http.Router<Text>) {
   router.change("POST /jobs", start_job)
   router.query("GET /jobs/:id", show_job)
+  router.query("GET /jobs", list_jobs)
+  router.change("POST /jobs/:id/close", close_job)
+  router.change("POST /jobs/:id/reopen", reopen_job)
 }
 
 data NewJob is Json { name: Name, quantity: Quantity, layout: Flat<Layout> }
@@ -44,4 +48,35 @@ fn show_job(_: SignedIn<Text>, edit tx: Tx, id: Int) -> JobView {
   job = error.found(tx.find<Job>(access.jobs(), id))
   expected = losses.load(edit tx, job.layout.value.pairings())
   job_views.in_full(job, job_store.progress_of(edit tx, job), expected)
+}
+
+data Filter is http.Query { closed: Bool = false }
+
+// Each job on a page is replayed, so the pages are short.
+fn list_jobs(
+  _: SignedIn<Text>,
+  edit tx: Tx,
+  filter: Filter,
+  paging: owned.Wanted<20>,
+) -> Page<Outlook> {
+  page = tx.page<Job>(access.jobs().where("is_closed = {filter.closed}"), "id", paging.page())
+  var items = List<Outlook>()
+  for job in page.items {
+    expected = losses.load(edit tx, job.layout.value.pairings())
+    items.push(job_views.outlook(job, job_store.progress_of(edit tx, job), expected))
+  }
+
+  Page { items, next: page.next }
+}
+
+fn close_job(_: Estimator, edit tx: Tx, id: Int) { set_closed(edit tx, id, true) }
+
+fn reopen_job(_: Estimator, edit tx: Tx, id: Int) { set_closed(edit tx, id, false) }
+
+// A closed job's open runs count as ended, so this changes what's learned from it.
+fn set_closed(edit tx: Tx, id: Int, is_closed: Bool) {
+  before = job_store.lock(edit tx, id)
+  job = Job { ..copy before, is_closed }
+  tx.save(access.jobs(), before, job)
+  losses.learn(edit tx, id, job_store.progress_of(edit tx, job))
 }

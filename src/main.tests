@@ -2,6 +2,7 @@
 import json
 import keys { FakeKeys }
 import tasks
+import server/access_test { Customer }
 import server/db { Schema }
 import server/scenarios { Reply, TestClient, anonymous, as_user }
 import server/test_db
@@ -390,4 +391,72 @@ test "a correction has to name an entry of that job and that kind" {
     expect admin().put("/jobs/{job}/pallets/{pallet}", pallet_json(2, 0, 0)).status() == 422
     expect admin().put("/jobs/{job}/paper/1", paper_json("index", 2000)).status() == 422
   })
+}
+
+// ## Closing and listing
+
+test "closing a job ends its runs and its warnings, and reopening it brings them back" {
+  with_shop(() => {
+    job = start_job(1000, flyer)
+    pallet = report(job, 1, 500, 220).int_at("entry_id")
+    expect add_operator("ann").post("/jobs/{job}/close", "").status() == 403
+
+    for _ in 0..2 { expect admin().post("/jobs/{job}/close", "").status() == 204 }
+    closed = admin().get("/jobs/{job}")
+    expect closed.text_at("status") == "closed" and closed.json_at("shortages") == "[]"
+    expect loss_of(1, 1) == "200, 4.0000, scaled, 1"
+    expect report(job, 1, 1, 0).text_at("code") == "job_closed"
+    expect issue(job, "flyer", 1).text_at("code") == "job_closed"
+
+    expect admin().put("/jobs/{job}/pallets/{pallet}", pallet_json(1, 500, 165)).status() == 200
+    expect loss_of(1, 1) == "150, 3.0000, scaled, 1"
+
+    expect admin().post("/jobs/{job}/reopen", "").status() == 204
+    expect admin().get("/jobs/{job}").int_at("shortages.0.sheets") == 55
+    expect loss_of(1, 1) == starting_press
+  })
+}
+
+test "the list of running jobs has each one's warnings" {
+  with_shop(() => {
+    jobs = [start_job(1000, flyer), start_job(1000, flyer), start_job(1000, booklet)]
+    _ = admin().post("/jobs/{jobs[0]}/close", "")
+    _ = report(jobs[2], cover_press, 0, 110)
+
+    first = admin().get("/jobs?limit=1")
+    expect first.int_at("items.0.id") == jobs[1] and first.text_at("items.0.status") == "enough"
+    rest = admin().get("/jobs?after={first.text_at("next")}")
+    expect rest.int_at("items.size") == 1
+    expect rest.json_at("items.0.shortages") == `[{"section":"cover","sheets":10,"enough_for":964}]`
+    expect admin().get("/jobs?closed=true").int_at("items.0.id") == jobs[0]
+  })
+}
+
+// ## Roles
+
+fn set_up_staff(name: Str) -> Customer {
+  _ = (add_paper(name), add_machine(name, 100, "2"))
+  _ = estimate(1000, flyer)
+  (job, operator) = (start_job(1000, flyer), add_operator(name))
+  _ = start_job(500, flyer)
+  pallet = report(job, 1, 500, 100).int_at("entry_id")
+  paper = issue(job, "flyer", 10).int_at("entry_id")
+  _ = admin().put("/jobs/{job}/pallets/{pallet}", pallet_json(1, 400, 100))
+  _ = admin().put("/jobs/{job}/paper/{paper}", paper_json("flyer", 20))
+
+  Customer {
+    people: [admin(), operator],
+    refused: [
+      (
+        operator,
+        "POST PUT PATCH DELETE /* except /estimates /jobs/:id/pallets/* /jobs/:id/paper/*",
+      ),
+    ],
+  }
+}
+
+// This finds each route by itself, including any that are added later.
+test "an operator can only record entries, and a stranger can do nothing" {
+  set_time_limit(5m)
+  access_test.run(with_server, set_up_staff, [:shared("/*")])
 }
