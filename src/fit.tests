@@ -34,6 +34,10 @@ test "a wreck on the only short run doesn't erase the running loss" {
   expect fit_of([(5000, 200), (5000, 200), (500, 3000)]) == (100, 2, :scaled)
 }
 
+test "a wreck on the only long run can't outdo the share that the ordinary runs spoiled" {
+  expect fit_of([(1000, 120), (1000, 120), (50_000, 40_000)]) == (0, 12, :fitted)
+}
+
 test "neither loss goes below zero" { expect fit_of([(1000, 10), (2000, 100)]) == (0, 5, :fitted) }
 
 type Hundreds = Int where 1 <= it <= 1000

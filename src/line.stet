@@ -89,6 +89,7 @@ pub fn Line.plan(self, wanted: Count) -> Plan {
 }
 
 fn plan_stages(stages: [Stage], wanted: Count) -> Plan {
+  claim terminates
   claim if succeeds {
     every supply: Count {
       (stages_output(stages, supply) >= wanted) == (supply >= result.supply)
