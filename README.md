@@ -1,3 +1,75 @@
 # How Many Extra Sheets
 
-An HTTP service on Postgres that learns how many sheets a print shop's machines spoil, and works backward to the paper that a job needs.
+An HTTP service for one print shop. Operators record good and spoiled counts as pallets move between machines. From those it learns a setup loss and a running loss for each machine and paper, works backward to the paper that an order needs, and warns when a running job no longer has enough.
+
+## Running it
+It keeps its data in Postgres 14 or later, and creates its own tables.
+
+    stet build
+    export ADMIN_TOKEN=$(openssl rand -hex 16)
+    kit/bin/with-database tmp/main &
+
+That serves http://127.0.0.1:8080 on a development database. For a real one, set `DATABASE_URL` and run the program by itself. `HOST` and `PORT` say where it listens, and `HOSTS` lists the names that it answers to.
+
+## An example
+    post() { curl -s "127.0.0.1:8080$1" -H "Authorization: Bearer $ADMIN_TOKEN" --json "$2"; echo; }
+
+    post /papers '{"name": "Board"}'
+    post /papers '{"name": "Silk"}'
+    post /machines '{"name": "Press", "starting_loss": {"setup": 100, "running_percent": 2}}'
+    post /machines '{"name": "Folder", "starting_loss": {"setup": 20, "running_percent": 1}}'
+    post /machines '{"name": "Binder", "starting_loss": {"setup": 10, "running_percent": 1}}'
+
+    # Covers are printed four to a sheet, and each book has two folded sheets of text.
+    order='"quantity": 1000,
+      "sections": [
+        {"name": "cover", "paper_id": 1, "steps": [{"machine_id": 1, "cut_into": 4}]},
+        {"name": "text", "paper_id": 2, "per_book": 2, "steps": [{"machine_id": 1}, {"machine_id": 2}]}],
+      "binding": {"paper_id": 2, "steps": [{"machine_id": 3}]}'
+
+    post /estimates "{$order}"    # 361 sheets of board and 2223 of silk
+    post /jobs "{\"name\": \"Annual report\", $order}"
+
+    # The text is printed as planned, and then the folder has a bad day.
+    post /jobs/1/pallets '{"step": 2, "good": 2081, "spoiled": 142, "ends_run": true}'
+    post /jobs/1/pallets '{"step": 3, "good": 1980, "spoiled": 101}'
+    # … "status":"short", … "shortages":[{"section":"text","sheets":163,"enough_for":970}]
+
+    post /jobs/1/paper '{"section": "text", "sheets": 163}'    # "status":"enough"
+
+## Routes
+Each takes a bearer token. `ADMIN_TOKEN` is an estimator's. A write that's repeated with the same `Idempotency-Key` header is done once. A list takes `limit`, and `after` set to the last page's `next`.
+
+| Route | Who | What it does |
+|-|-|-|
+| `POST /accounts` | Estimators | Adds `{name, role}`, where the role is `operator` or `estimator` |
+| `POST /accounts/:id/token` | Estimators | Gives the account a new token, which ends its last one |
+| `POST /papers`, `POST /machines`, `PUT /machines/:id` | Estimators | Adds a paper, or adds or changes a machine |
+| `GET /papers`, `GET /machines` | Everyone | Lists them |
+| `GET /machines/:id/losses/:paper_id` | Everyone | Shows the loss to expect, its `basis`, and how many runs it's from |
+| `POST /estimates` | Everyone | Gives an order's sheets by paper and by section, and each step's spoilage |
+| `POST /jobs` | Estimators | Starts a job, and issues it the paper of its estimate |
+| `GET /jobs` | Everyone | Lists running jobs with their shortages, or with `?closed=true` the closed ones |
+| `GET /jobs/:id` | Everyone | Shows a job, its step numbers, and what's waiting at each step |
+| `POST /jobs/:id/pallets` | Everyone | Records `{step, good, spoiled, ends_run}` |
+| `POST /jobs/:id/paper` | Everyone | Issues more blank sheets to a section, as for a reprint |
+| `GET /jobs/:id/entries` | Everyone | Lists the job's pallets and paper, and who recorded them |
+| `PUT /jobs/:id/pallets/:entry_id`, `PUT /jobs/:id/paper/:entry_id` | Everyone | Corrects an entry |
+| `POST /jobs/:id/close`, `POST /jobs/:id/reopen` | Estimators | Closes a job that's delivered or canceled, or undoes that |
+
+A job's `status` is `enough`, `short`, `complete` or `closed`. `finished` is the books that are done, and `expected` is how many there will be with no more paper. A shortage's `sheets` are blank ones, and include the spoilage of the reprint itself.
+
+## How it counts
+- A step's counts are of what was fed to it. Each good piece then becomes `cut_into` pieces, so a cutter that makes 400 covers from 100 sheets reports 100 good.
+- The binding is counted in sets. Each set, good or spoiled, takes `per_book` pieces from every section. Without a `binding`, each whole set is a finished book.
+- A *run* is a step's pallets up to one with `ends_run`. To make `good` pieces, a run is expected to spoil `setup`, plus `running_percent` of `good`, rounded up.
+- Losses are fitted by medians to a machine's latest 30 runs on a paper. The `basis` is `starting` before any run, `scaled` while the runs can't tell the two losses apart, and then `fitted`.
+
+## What's proved
+- Given each machine's loss and where the pieces are, an estimate or a reprint is the fewest sheets that fill the order. Spoilage is rounded up, by less than one piece.
+- With the same losses, a larger order never gets a smaller estimate for any section.
+- The expected number of books is what the scarcest section is enough for. A section is named in a shortage exactly when it isn't enough for the order.
+- No machine has used more than reached it through the cuts before it, and every gathered set had its full share of every section.
+- A fitted loss allows for all that most of its runs spoiled. At least half of those runs spoiled as many pieces as its setup loss, and at least half spoiled as large a share as its running loss.
+
+The rest is only tested. That includes turning an order and its entries into the planner's input (which setups are still to come, for one), which runs are learned from, how close a fit is, that an order is refused only when it should be, the JSON and the SQL, roles, retries, and operators who report at once. That totals don't overflow follows from the limits in NOTES.md, and is checked at run time.
