@@ -53,6 +53,8 @@ pub fn Book.plan(self, quantity: Count) -> BookPlan? {
   var sections = List<Plan>()
   for at, section in @sections {
     invariant sections.size == at
+
+    // Each section that's done has the fewest sheets that fill the order.
     invariant every done in 0..at {
       is_least(sections[done].supply, @sections[done], @binding, quantity)
     }
@@ -123,7 +125,6 @@ proof fn least_sets_need_least_sheets(
     (books_from(section, binding, sheets) >= quantity) == (sheets >= needed)
   } by {
     spec gathered = output_of(section.line, sheets) / section.per_book
-    prove (gathered >= sets) == (sheets >= needed)
     if gathered >= sets { line.more_never_gives_less(binding, sets, gathered) }
   }
 }

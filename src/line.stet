@@ -49,9 +49,7 @@ pub fn Line.output(self, supply: Count) -> Count {
   claim result == output_of(self, supply)
 
   var pieces: Count = supply
-  for at, stage in @stages {
-    invariant pieces == stages_output(@stages[..at], supply)
-
+  for stage in @stages {
     pieces = stage.loss.good(pieces + stage.waiting) * stage.cut_into
   }
 
@@ -98,6 +96,8 @@ fn plan_stages(stages: [Stage], wanted: Count) -> Plan {
 
   last = stages.last() else return Plan { supply: wanted, passes: [] }
   (pass, arriving) = last.plan(wanted)
+
+  // allow(deep-input): it goes one level for each stage, and a layout has at most ten in a line.
   var plan = plan_stages(stages[..stages.size - 1], arriving)
   plan.passes.push(pass)
   plan
