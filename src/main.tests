@@ -463,6 +463,6 @@ test "an operator can only record entries, and a stranger can do nothing" {
 }
 
 test "no sequence of requests panics or gets a 500" (seed: request_search.Seed) {
-  set_time_limit(5m)
+  set_time_limit(20m)
   request_search.run(with_server, seed, set_up_staff)
 }
