@@ -394,6 +394,93 @@ test "a correction has to name an entry of that job and that kind" {
   })
 }
 
+// ## Wrecks
+
+fn sheets_for(quantity: Int) -> Int { estimate(quantity, flyer).int_at("sections.0.sheets") }
+
+// Three runs bear out the press's starting loss, and a fourth is wrecked. Returns the wreck's job
+// and its pallet.
+fn wreck_fourth_run() -> (Int, Int) {
+  for (good, spoiled) in [(1000, 120), (2000, 140), (5000, 200)] { print_flyers(good, spoiled) }
+  job = start_job(20_000, flyer)
+  (job, report(job, 1, 10_000, 3000, ends_run: true).int_at("entry_id"))
+}
+
+test "a wreck counts in its own job, but not in a loss, an estimate or a reprint" {
+  with_shop(() => {
+    (job, _) = wreck_fourth_run()
+    expect loss_of(1, 1) == "100, 2.0000, fitted, 3"
+    expect sheets_for(100) == 202 and sheets_for(5000) == 5200
+    expect admin().get("/jobs/{start_job(100, flyer)}").int_at("sections.0.sheets") == 202
+
+    wrecked = admin().get("/jobs/{job}")
+    expect wrecked.int_at("sections.0.steps.0.spoiled") == 3000
+    expect wrecked.json_at("shortages") == `[{"section":"flyer","sheets":10300,"enough_for":10000}]`
+  })
+}
+
+test "a wreck is judged among the latest 30 runs, and no older run takes its place" {
+  set_time_limit(120s)
+  with_shop(() => {
+    if each(false, true) { print_flyers(1000, 600) }  // It's as bad as the wreck, but too old.
+    for _ in 0..29 { print_flyers(500, 110) }
+    print_flyers(1000, 600)
+    expect loss_of(1, 1) == "100, 2.0000, scaled, 29"
+    expect sheets_for(100) == 202 and sheets_for(50_000) == 51_100
+  })
+}
+
+test "a correction can make or unmake a wreck, and exactly twice isn't one" {
+  with_shop(() => {
+    (job, pallet) = wreck_fourth_run()
+    path = "/jobs/{job}/pallets/{pallet}"
+
+    _ = admin().put(path, pallet_json(1, 10_000, 601, true))
+    expect loss_of(1, 1) == "100, 2.0000, fitted, 3"
+    _ = admin().put(path, pallet_json(1, 10_000, 600, true))
+    expect admin().get("/machines/1/losses/1").int_at("runs") == 4
+    _ = admin().put(path, pallet_json(1, 10_000, 300, true))
+    expect loss_of(1, 1) == "100, 2.0000, fitted, 4"
+    _ = admin().put(path, pallet_json(1, 10_000, 3000, true))
+    expect loss_of(1, 1) == "100, 2.0000, fitted, 3"
+  })
+}
+
+test "a run isn't a wreck just for being short or long" {
+  with_shop(() => {
+    for (good, spoiled) in [(100, 102), (1000, 120), (50_000, 1100)] { print_flyers(good, spoiled) }
+    expect loss_of(1, 1) == "100, 2.0000, fitted, 3"
+  })
+}
+
+test "neither of two runs is a wreck" {
+  with_shop(() => {
+    for spoiled in [120, 3000] { print_flyers(1000, spoiled) }
+    expect loss_of(1, 1) == "2500, 50.0000, scaled, 2"
+  })
+}
+
+test "a second bad run unmakes a wreck, and both are learned from" {
+  with_shop(() => {
+    for spoiled in [120, 120, 360] { print_flyers(1000, spoiled) }
+    expect loss_of(1, 1) == "100, 2.0000, scaled, 2"
+    print_flyers(1000, 360)
+    expect loss_of(1, 1) == "300, 6.0000, scaled, 4"
+  })
+}
+
+test "a wreck is judged by today's starting loss, and there's none if that's zero" {
+  with_shop(() => {
+    _ = wreck_fourth_run()
+    _ = admin().put("/machines/1", machine_json("Press", 0, "0"))
+    expect loss_of(1, 1) == "0, 12.0000, fitted, 4"
+
+    _ = admin().put("/machines/1", machine_json("Press", 100, "2"))
+    expect loss_of(1, 1) == "100, 2.0000, fitted, 3"
+    expect sheets_for(100) == 202 and sheets_for(5000) == 5200
+  })
+}
+
 // ## Closing and listing
 
 test "closing a job ends its runs and its warnings, and reopening it brings them back" {
