@@ -17,6 +17,38 @@ pub type Basis = starting | scaled | fitted
 pub data Fit is Json { loss: Loss, basis: Basis, runs: Int }
 
 pub fn fit(runs: [Run], starting: Loss) -> Fit {
+  // A wreck has no say: the answer is the one that the other runs give.
+  claim every at in 0..runs.size {
+    if is_wreck(runs, at, starting) { result == fit_all(runs[..at] + runs[at + 1..], starting) }
+  }
+
+  claim if every at in 0..runs.size { not is_wreck(runs, at, starting) } {
+    result == fit_all(runs, starting)
+  }
+
+  fit_all(runs, starting)
+}
+
+// A run's score is what it spoiled, divided by what the starting loss expects it to. A wreck scores
+// more than twice every other run. The fractions are cross-multiplied, to compare them exactly.
+spec fn is_wreck(runs: [Run], at: Int, starting: Loss) -> Bool {
+  runs.size >= 3
+    and (starting.setup > 0 or starting.millionths() > 0)
+    and 0 <= at < runs.size
+    and every other in 0..runs.size {
+      other == at
+        or runs[at].spoiled * allowance(runs[other], starting)
+          > 2 * runs[other].spoiled * allowance(runs[at], starting)
+    }
+}
+
+// The whole pieces that a loss expects a run to spoil.
+spec fn allowance(run: Run, starting: Loss) -> Int {
+  starting.setup + (run.good * starting.millionths()).ceil_div(whole)
+}
+
+fn fit_all(runs: [Run], starting: Loss) -> Fit {
+  claim result.runs == runs.size
   claim if runs.is_empty() { result.loss == starting }
 
   // It allows for all that most of the runs spoiled.

@@ -55,3 +55,43 @@ test "runs that are on a line give that line back" (
 test "the order of the runs doesn't matter, whatever their sizes" (runs: List<Run>) {
   expect fit(runs, guess) == fit(runs.reversed(), guess)
 }
+
+type StartingSetup = Int where 0 <= it <= 1_000_000
+type StartingRate = Percent where 0 <= it <= 100
+data Starting { setup: StartingSetup, rate: StartingRate } where setup > 0 or rate > 0
+
+type Pieces = Int where 1 <= it <= 1_000_000_000_000
+type PercentOver = Int where 0 <= it <= 100
+
+// A run that scores from 1 to 2, so that none of them is more than twice as bad as another.
+data Ordinary { good: Pieces, percent_over: PercentOver }
+
+fn Starting.loss(self) -> Loss { Loss { setup: @setup, running_percent: @rate } }
+
+fn Starting.expects(self, good: Pieces) -> Int {
+  @loss().spoiled(good) else panic("the rate is at most 100%")
+}
+
+fn Starting.run(self, ordinary: Ordinary) -> Run {
+  Run {
+    good: ordinary.good,
+    spoiled: @expects(ordinary.good) * (100 + ordinary.percent_over) / 100,
+  }
+}
+
+test "ordinary runs are all learned from, and a wreck of any size changes nothing" (
+  starting: Starting,
+  first_two: [Ordinary; 2],
+  more: List<Ordinary>,
+  good: Pieces,
+  extra: Pieces,
+) {
+  ordinary = (more + first_two).map(run => starting.run(run))
+  before = fit(ordinary, starting.loss())
+  expect before.runs == ordinary.size
+
+  wreck = Run { good, spoiled: 4 * starting.expects(good) + extra }
+  for at in 0..=ordinary.size {
+    expect fit(ordinary[..at] + [wreck] + ordinary[at..], starting.loss()) == before
+  }
+}
