@@ -63,13 +63,24 @@ A job's `status` is `enough`, `short`, `complete` or `closed`. `finished` is the
 - A step's counts are of what was fed to it. Each good piece then becomes `cut_into` pieces, so a cutter that makes 400 covers from 100 sheets reports 100 good.
 - The binding is counted in sets. Each set, good or spoiled, takes `per_book` pieces from every section. Without a `binding`, each whole set is a finished book.
 - A *run* is a step's pallets up to one with `ends_run`. To make `good` pieces, a run is expected to spoil `setup`, plus `running_percent` of `good`, rounded up.
-- Losses are fitted by medians to a machine's latest 30 runs on a paper. The `basis` is `starting` before any run, `scaled` while the runs can't tell the two losses apart, and then `fitted`.
+- Losses are fitted by medians to a machine's latest 30 runs on a paper, leaving out any wreck. The `basis` is `starting` before any run, `scaled` while the runs can't tell the two losses apart, and then `fitted`.
+
+## Wrecks
+A run's *score* is what it spoiled, divided by the whole pieces that the machine's starting loss expects it to spoil for its good count. Among a machine's latest 30 runs on a paper, a run is a *wreck* if its score is more than twice that of every other. Scores are compared exactly, and exactly twice isn't a wreck. There's no wreck with fewer than three runs, or when both starting losses are zero.
+
+The loss is fitted to the other runs, and `runs` counts only those. No older run takes the wreck's place. Its pallets still count in full in their own job. This is judged afresh each time, so a new run, a correction or a changed starting loss can make or unmake a wreck.
+
+Counts can't always tell a wreck from a real change, so the rule has limits:
+- It rests on the starting loss. If that has the setup and the running loss out of proportion, an ordinary run that's much shorter or longer than the rest can be taken for a wreck, or a wrecked one for ordinary.
+- Two similarly bad runs are both learned from, since neither scores more than twice the other. At most one run is ever left out.
+- A bad run that's learned from can still skew the loss. If it's one of few long runs, it can raise the running loss and wipe out the setup, so that small orders run short.
 
 ## What's proved
 - Given each machine's loss and where the pieces are, an estimate or a reprint is the fewest sheets that fill the order. Spoilage is rounded up, by less than one piece.
 - With the same losses, a larger order never gets a smaller estimate for any section.
 - The expected number of books is what the scarcest section is enough for. A section is named in a shortage exactly when it isn't enough for the order.
 - No machine has used more than reached it through the cuts before it, and every gathered set had its full share of every section.
-- A fitted loss allows for all that most of its runs spoiled. At least half of those runs spoiled as many pieces as its setup loss, and at least half spoiled as large a share as its running loss.
+- Given a machine's latest runs and its starting loss, the fit is exactly the one that the other runs give without the wreck, however bad that was. With no wreck, every run is fitted.
+- A fitted loss allows for all that most of the fitted runs spoiled. At least half of those runs spoiled as many pieces as its setup loss, and at least half spoiled as large a share as its running loss.
 
-The rest is only tested. That includes turning an order and its entries into the planner's input (which setups are still to come, for one), which runs are learned from, how close a fit is, that an order is refused only when it should be, the JSON and the SQL, roles, retries, and operators who report at once. That totals don't overflow follows from the limits in NOTES.md, and is checked at run time.
+The rest is only tested. That includes turning an order and its entries into the planner's input (which setups are still to come, for one), finding a machine's latest runs and passing their fit to the planner, how close a fit is, that an order is refused only when it should be, the JSON and the SQL, roles, retries, and operators who report at once. That totals don't overflow follows from the limits in NOTES.md, and is checked at run time.

@@ -1,5 +1,5 @@
-// Fits a setup loss and a running loss to a machine's runs on one paper. It goes by medians (the
-// Theil-Sen line), since with averages one wrecked run would spoil every later estimate.
+// Fits a setup loss and a running loss to a machine's runs on one paper, leaving out any wreck. It
+// goes by medians (the Theil-Sen line), which the bad runs that remain sway less than averages.
 import json { Json }
 import ./loss { Count, Loss, Percent, whole }
 
@@ -26,7 +26,8 @@ pub fn fit(runs: [Run], starting: Loss) -> Fit {
     result == fit_all(runs, starting)
   }
 
-  fit_all(runs, starting)
+  wreck = find_wreck(runs, starting) else return fit_all(runs, starting)
+  fit_all(runs[..wreck] + runs[wreck + 1..], starting)
 }
 
 // A run's score is what it spoiled, divided by what the starting loss expects it to. A wreck scores
@@ -47,6 +48,42 @@ spec fn allowance(run: Run, starting: Loss) -> Int {
   starting.setup + (run.good * starting.millionths()).ceil_div(whole)
 }
 
+fn find_wreck(runs: [Run], starting: Loss) -> Size? {
+  claim if result is some(at) { is_wreck(runs, at, starting) }
+  claim every at in 0..runs.size {
+    if is_wreck(runs, at, starting) { result == at }
+  }
+
+  if runs.size < 3 or (starting.setup == 0 and starting.millionths() == 0) { return none }
+
+  // A wreck displaces whichever run is suspected before it, and no later run displaces a wreck.
+  var suspect = 0
+  for at, run in runs {
+    invariant every earlier in 0..at {
+      if is_wreck(runs, earlier, starting) { suspect == earlier }
+    }
+
+    if scores_over_twice(run, runs[suspect], starting) { suspect = at }
+  }
+
+  for at, run in runs {
+    if at != suspect and not scores_over_twice(runs[suspect], run, starting) { return none }
+  }
+
+  suspect
+}
+
+fn scores_over_twice(run: Run, other: Run, starting: Loss) -> Bool {
+  i128(run.spoiled) * predicted(other, starting)
+    > 2 * i128(other.spoiled) * predicted(run, starting)
+}
+
+fn predicted(run: Run, starting: Loss) -> Count {
+  claim result == allowance(run, starting)
+
+  starting.spoiled(run.good) else panic("a starting rate is at most 100%")
+}
+
 fn fit_all(runs: [Run], starting: Loss) -> Fit {
   claim result.runs == runs.size
   claim if runs.is_empty() { result.loss == starting }
@@ -56,7 +93,7 @@ fn fit_all(runs: [Run], starting: Loss) -> Fit {
     runs.count(run => excess(run, result.loss.millionths()) <= result.loss.setup) * 2 > runs.size
   }
 
-  // At least half of the runs bear out each loss, so a few wrecks can't drive it up.
+  // At least half of the runs bear out each loss, which limits how far bad runs can drive it up.
   claim runs.count(run => run.spoiled >= result.loss.setup) * 2 >= runs.size
   claim runs.count(run => share(run) >= result.loss.millionths()) * 2 >= runs.size
 
@@ -120,8 +157,7 @@ fn are_far_apart(shorter: Run, longer: Run) -> Bool {
 // The starting rate, scaled by how this run did against the starting loss.
 fn scaled_rate(run: Run, starting: Loss) -> Count {
   if starting.millionths() == 0 { return 0 }
-  predicted = starting.spoiled(run.good) else panic("a starting rate is at most 100%")
-  starting.millionths().mul_div(run.spoiled, predicted, :ceiling)
+  starting.millionths().mul_div(run.spoiled, predicted(run, starting), :ceiling)
     else panic("a starting rate is at most 100%")
 }
 

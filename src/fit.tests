@@ -1,4 +1,5 @@
 const guess = Loss { setup: 100, running_percent: 2 }
+const no_loss = Loss { setup: 0, running_percent: 0 }
 
 fn fit_of(runs: [(Int, Int)], starting: Loss = guess) -> (Int, Percent, Basis) {
   found = fit(runs.map(((good, spoiled)) => Run { good, spoiled }), starting)
@@ -16,7 +17,7 @@ test "runs of about one length scale the starting loss" {
   expect fit_of([(1000, 120)]) == (100, 2, :scaled)
   expect fit_of([(1000, 180)]) == (150, 3, :scaled)
   expect fit_of([(1000, 0)]) == (0, 0, :scaled)
-  expect fit_of([(1000, 30)], Loss { setup: 0, running_percent: 0 }) == (30, 0, :scaled)
+  expect fit_of([(1000, 30)], no_loss) == (30, 0, :scaled)
 
   // The line through these has a running loss of 3000%.
   expect fit_of([(1000, 150), (1001, 180)]).1 < 3.1
@@ -27,15 +28,55 @@ test "runs of about one length scale the starting loss" {
 
 test "a wreck among ordinary runs changes nothing" {
   ordinary: List<(Int, Int)> = [(1000, 75), (2000, 90), (4000, 120), (8000, 180)]
-  expect fit_of(ordinary + [(each(10, 3000, 50_000), 9000)]) == (60, 1.5, :fitted)
+  wreck = (each(10, 3000, 50_000), 9000)
+  expect fit_of(ordinary + [wreck], each(guess, no_loss)) == (60, 1.5, :fitted)
 }
 
 test "a wreck on the only short run doesn't erase the running loss" {
   expect fit_of([(5000, 200), (5000, 200), (500, 3000)]) == (100, 2, :scaled)
 }
 
-test "a wreck on the only long run can't outdo the share that the ordinary runs spoiled" {
-  expect fit_of([(1000, 120), (1000, 120), (50_000, 40_000)]) == (0, 12, :fitted)
+test "a wreck on the only long run doesn't erase the setup loss" {
+  expect fit_of([(1000, 120), (1000, 120), (50_000, 40_000)]) == (100, 2, :scaled)
+}
+
+test "a bad run that's learned from can't outdo the share that the ordinary runs spoiled" {
+  expect fit_of([(1000, 120), (1000, 120), (50_000, 40_000)], no_loss) == (0, 12, :fitted)
+}
+
+test "if the longer runs spoiled less, the starting loss is scaled" {
+  expect fit_of([(5000, 200), (5000, 200), (500, 220)]) == (100, 2, :scaled)
+}
+
+fn runs_fitted(runs: [(Int, Int)], starting: Loss = guess) -> Int {
+  fit(runs.map(((good, spoiled)) => Run { good, spoiled }), starting).runs
+}
+
+test "a score is out of whole pieces, rounded up" {
+  expect runs_fitted([(1000, 120), (1000, 120), (1001, 242)]) == 3
+  expect runs_fitted([(1000, 120), (1000, 120), (1001, 243)]) == 2
+}
+
+test "scores are compared exactly, even in the longest runs" {
+  (n, all_spoiled) = (1_000_000_000_000, Loss { setup: 0, running_percent: 100 })
+
+  // The last run's score is within a few parts in 10^24 of twice the others'.
+  expect runs_fitted([(n, n - 1), (n, n - 1), (n + 1, 2 * n)], all_spoiled) == 2
+  expect runs_fitted([(n + 1, n), (n + 1, n), (n, 2 * (n - 1))], all_spoiled) == 3
+}
+
+test "one starting loss is enough to judge a wreck by" {
+  starting = each(Loss { setup: 1, running_percent: 0 }, Loss { setup: 0, running_percent: 0.0001 })
+  expect runs_fitted([(1000, 120), (1000, 241), (1000, 120)], starting) == 2
+}
+
+test "among runs that spoiled nothing, one that spoiled anything is a wreck" {
+  expect runs_fitted([(1000, 0), (1000, 0), (1000, 0)]) == 3
+  expect runs_fitted([(1000, 1), (1000, 0), (1000, 0)]) == 2
+}
+
+test "the runs that are left aren't judged again" {
+  expect runs_fitted([(1000, 120), (1000, 120), (1000, 360), (1000, 3000)]) == 3
 }
 
 test "neither loss goes below zero" { expect fit_of([(1000, 10), (2000, 100)]) == (0, 5, :fitted) }
