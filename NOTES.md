@@ -1,10 +1,7 @@
 # Notes
 
 ## Open questions
-- **Should an estimate have a safety margin?** The spec asks for fitted losses, so it has none. It allows for a typical run, and a job that does worse gets a warning. An estimator who wants a margin issues more paper to the job.
-- **Which paper is a binder's loss filed under, when a book has several?** The estimator names one of the book's papers, usually that of the text.
-- **What is a machine's loss before it has run a paper?** The estimator gives each machine a starting loss, and every figure says whether it was learned.
-- **Who may do what?** The service is for one shop, where everyone who has a token sees everything. Operators record and correct counts. Estimators can do everything, which includes handing out anyone's token.
+None.
 
 ## Rules that must always hold
 1. Counts convert exactly through cutting and gathering: no machine is credited with more than reached it.
@@ -17,6 +14,10 @@
 8. Every loss, estimate and reprint uses the fit that the other runs give without the wreck, however bad it was. With no wreck, all of the latest 30 runs are fitted. README.md says what a wreck is.
 
 ## Other rules
+- An estimate has no safety margin. It allows for a typical run, and a job that does worse gets a warning. An estimator who wants a margin issues more paper to the job.
+- A binder's loss is filed under one of the book's papers, which the estimator names. It's usually that of the text.
+- The estimator gives each machine a starting loss, which is its loss on a paper until it has run it. Every figure says whether it was learned.
+- Everyone who has a token sees everything. Estimators can do everything, which includes handing out anyone's token.
 - A pallet with more than is waiting at its step gets 409. So record pallets in the order that they moved, and issue more paper before a press goes over its sheets.
 - When a section's first step ends its run, its blank sheets go back to stock, so that they can't hide a reprint. Pieces at later steps stay in the job.
 - A machine stays set up from its first good piece until its run ends. A reprint allows for a new setup at each machine whose run has ended.
