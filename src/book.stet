@@ -84,6 +84,13 @@ pub fn Book.shortages(self, quantity: Count) -> List<Shortage> {
   }
 
   claim every shortage in result { (shortage.sheets is none) == (@plan(quantity) is none) }
+  claim every shortage in result {
+    shortage.enough_for == books_from(@sections[shortage.section], @binding, 0)
+  }
+
+  // Nobody is told to reprint a section twice, or to reprint nothing.
+  claim every at in 1..result.size { result[at - 1].section < result[at].section }
+  claim every shortage in result { shortage.enough_for < quantity and shortage.sheets != 0 }
 
   plan = @plan(quantity)
   var shortages = List<Shortage>()
