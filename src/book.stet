@@ -1,5 +1,5 @@
 // Several sections, each made on a line of its own, that are gathered into sets and then bound.
-import ./line { Line, Pieces, Plan, output_of }
+import ./line { Line, Pieces, Plan, adds_up, output_of }
 import ./loss { Count }
 
 // Each set takes `per_book` of the pieces that come off the section's line.
@@ -34,6 +34,7 @@ pub fn Book.expected(self) -> Count {
 // Works out the sheets that this section needs for its share of `sets`.
 fn Section.plan(self, sets: Count) -> Plan? {
   claim if result is some(plan) { is_least_for_sets(plan.supply, self, sets) }
+  claim if result is some(plan) { makes(plan, @line, sets * @per_book) }
 
   pieces = try sets.checked_mul(@per_book)
   @line.plan(pieces) catch _ { return none }
@@ -48,6 +49,8 @@ pub fn Book.plan(self, quantity: Count) -> BookPlan? {
       is_least(plan.sections[at].supply, section, @binding, quantity)
     }
   }
+
+  claim if result is some(plan) { has_right_passes(plan, self, quantity) }
 
   binding = @binding.plan(quantity) catch _ { return none }
   var sections = List<Plan>()
@@ -102,6 +105,19 @@ pub fn Book.shortages(self, quantity: Count) -> List<Shortage> {
   }
 
   shortages
+}
+
+// The binding's passes make the books, and each section's make its share of the binding's sets.
+pub spec fn has_right_passes(plan: BookPlan, book: Book, quantity: Int) -> Bool {
+  makes(plan.binding, book.binding, quantity)
+    and plan.sections.size == book.sections.size
+    and every at, section in book.sections {
+      makes(plan.sections[at], section.line, plan.binding.supply * section.per_book)
+    }
+}
+
+spec fn makes(plan: Plan, line: Line, wanted: Int) -> Bool {
+  adds_up(plan, line.stages, max(wanted - line.ready, 0))
 }
 
 spec fn is_least(needed: Int, section: Section, binding: Line, quantity: Int) -> Bool {

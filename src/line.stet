@@ -42,6 +42,32 @@ pub spec fn output_of(line: Line, supply: Int) -> Int {
   line.ready + stages_output(line.stages, supply)
 }
 
+// The pass makes the fewest good pieces that cut into `wanted`. It spoils the setup and the running
+// loss, rounded up by less than one piece, unless it has nothing to make.
+spec fn is_pass_for(pass: Pass, stage: Stage, wanted: Int) -> Bool {
+  if wanted == 0 { return pass.good == 0 and pass.spoiled == 0 }
+
+  running = pass.spoiled - stage.loss.setup
+  (pass.good - 1) * stage.cut_into < wanted <= pass.good * stage.cut_into
+    and (running - 1) * whole < pass.good * stage.loss.millionths() <= running * whole
+}
+
+// How many more pieces have to reach the stage at `at`. Past the last stage, that's `wanted`.
+spec fn needed_at(at: Int, passes: [Pass], stages: [Stage], wanted: Int) -> Int {
+  pass = passes.get(at) else return wanted
+  stage = stages.get(at) else return wanted
+  max(pass.good + pass.spoiled - stage.waiting, 0)
+}
+
+// Each stage makes what the next one needs, and the supply is what the first one needs.
+pub spec fn adds_up(plan: Plan, stages: [Stage], wanted: Int) -> Bool {
+  plan.passes.size == stages.size
+    and plan.supply == needed_at(0, plan.passes, stages, wanted)
+    and every at, stage in stages {
+      is_pass_for(plan.passes[at], stage, needed_at(at + 1, plan.passes, stages, wanted))
+    }
+}
+
 // ## Forward
 
 // Returns what comes out if `supply` more pieces go in.
@@ -66,6 +92,11 @@ fn Stage.plan(self, wanted: Count) -> (Pass, Count) {
     }
   }
 
+  claim if succeeds {
+    is_pass_for(result.0, self, wanted)
+      and result.1 == max(result.0.good + result.0.spoiled - @waiting, 0)
+  }
+
   // A machine that has nothing to make isn't set up.
   if wanted == 0 { return (Pass { good: 0, spoiled: 0 }, 0) }
 
@@ -83,6 +114,8 @@ pub fn Line.plan(self, wanted: Count) -> Plan {
     }
   }
 
+  claim if succeeds { adds_up(result, @stages, max(wanted - @ready, 0)) }
+
   plan_stages(@stages, max(wanted - @ready, 0))
 }
 
@@ -93,6 +126,8 @@ fn plan_stages(stages: [Stage], wanted: Count) -> Plan {
       (stages_output(stages, supply) >= wanted) == (supply >= result.supply)
     }
   }
+
+  claim if succeeds { adds_up(result, stages, wanted) }
 
   last = stages.last() else return Plan { supply: wanted, passes: [] }
   (pass, arriving) = last.plan(wanted)
