@@ -1,5 +1,5 @@
 // Several sections, each made on a line of its own, that are gathered into sets and then bound.
-import ./line { Line, Pieces, Plan, adds_up, output_of }
+import ./line { Line, Pieces, Plan, adds_up, most_fed, output_of }
 import ./loss { Count }
 
 // Each set takes `per_book` of the pieces that come off the section's line.
@@ -11,7 +11,7 @@ pub data Book { sections: List<Section>, binding: Line } where not sections.is_e
 pub data BookPlan { sections: List<Plan>, binding: Plan }
 
 // How many books a section is enough for, if it's given `sheets` more.
-spec fn books_from(section: Section, binding: Line, sheets: Int) -> Int {
+pub spec fn books_from(section: Section, binding: Line, sheets: Int) -> Int {
   output_of(binding, output_of(section.line, sheets) / section.per_book)
 }
 
@@ -35,6 +35,11 @@ pub fn Book.expected(self) -> Count {
 fn Section.plan(self, sets: Count) -> Plan? {
   claim if result is some(plan) { is_least_for_sets(plan.supply, self, sets) }
   claim if result is some(plan) { makes(plan, @line, sets * @per_book) }
+  claim if result is none {
+    every sheets: Count {
+      if output_of(@line, sheets) >= sets * @per_book { overflows(@line, sheets) }
+    }
+  }
 
   pieces = try sets.checked_mul(@per_book)
   @line.plan(pieces) catch _ { return none }
@@ -51,6 +56,9 @@ pub fn Book.plan(self, quantity: Count) -> BookPlan? {
   }
 
   claim if result is some(plan) { has_right_passes(plan, self, quantity) }
+  claim if result is none {
+    any section in @sections { is_uncountable(section, @binding, quantity) }
+  }
 
   binding = @binding.plan(quantity) catch _ { return none }
   var sections = List<Plan>()
@@ -120,7 +128,21 @@ spec fn makes(plan: Plan, line: Line, wanted: Int) -> Bool {
   adds_up(plan, line.stages, max(wanted - line.ready, 0))
 }
 
-spec fn is_least(needed: Int, section: Section, binding: Line, quantity: Int) -> Bool {
+// Any number of sheets that fills the order comes to more pieces than an Int can count.
+pub spec fn is_uncountable(section: Section, binding: Line, quantity: Int) -> Bool {
+  every sheets: Count {
+    if books_from(section, binding, sheets) >= quantity {
+      overflows(section.line, sheets)
+        or overflows(binding, output_of(section.line, sheets) / section.per_book)
+    }
+  }
+}
+
+spec fn overflows(line: Line, supply: Int) -> Bool {
+  max(most_fed(line.stages, supply), output_of(line, supply)) > Int.max_value()
+}
+
+pub spec fn is_least(needed: Int, section: Section, binding: Line, quantity: Int) -> Bool {
   every sheets: Count {
     (books_from(section, binding, sheets) >= quantity) == (sheets >= needed)
   }

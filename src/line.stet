@@ -42,6 +42,13 @@ pub spec fn output_of(line: Line, supply: Int) -> Int {
   line.ready + stages_output(line.stages, supply)
 }
 
+// The most pieces that any one stage is fed, if `supply` more go in.
+pub spec fn most_fed(stages: [Stage], supply: Int) -> Int {
+  last = stages.last() else return 0
+  earlier = stages[..stages.size - 1]
+  max(most_fed(earlier, supply), stages_output(earlier, supply) + last.waiting)
+}
+
 // The pass makes the fewest good pieces that cut into `wanted`. It spoils the setup and the running
 // loss, rounded up by less than one piece, unless it has nothing to make.
 spec fn is_pass_for(pass: Pass, stage: Stage, wanted: Int) -> Bool {
@@ -97,6 +104,12 @@ fn Stage.plan(self, wanted: Count) -> (Pass, Count) {
       and result.1 == max(result.0.good + result.0.spoiled - @waiting, 0)
   }
 
+  claim if fails {
+    every arriving: Count {
+      if stage_output(self, arriving) >= wanted { arriving + @waiting > Int.max_value() }
+    }
+  }
+
   // A machine that has nothing to make isn't set up.
   if wanted == 0 { return (Pass { good: 0, spoiled: 0 }, 0) }
 
@@ -116,6 +129,13 @@ pub fn Line.plan(self, wanted: Count) -> Plan {
 
   claim if succeeds { adds_up(result, @stages, max(wanted - @ready, 0)) }
 
+  // It's only refused if any supply that's enough would feed a stage too many to count.
+  claim if fails {
+    every supply: Count {
+      if output_of(self, supply) >= wanted { most_fed(@stages, supply) > Int.max_value() }
+    }
+  }
+
   plan_stages(@stages, max(wanted - @ready, 0))
 }
 
@@ -128,6 +148,11 @@ fn plan_stages(stages: [Stage], wanted: Count) -> Plan {
   }
 
   claim if succeeds { adds_up(result, stages, wanted) }
+  claim if fails {
+    every supply: Count {
+      if stages_output(stages, supply) >= wanted { most_fed(stages, supply) > Int.max_value() }
+    }
+  }
 
   last = stages.last() else return Plan { supply: wanted, passes: [] }
   (pass, arriving) = last.plan(wanted)
