@@ -5,9 +5,11 @@ import json { Json }
 import server/db { Tx }
 import server/http { SignedIn }
 import server/verbs { Verbs }
-import ./book { BookPlan }
+import ./book { Book, BookPlan, books_from, has_right_passes, is_least }
 import ./fit { Fit }
-import ./layout { Layout, Pairing, Quantity, Step, max_amount }
+import ./layout {
+  Layout, Pairing, Quantity, Step, allowed_sheets_can_be_counted, is_unstarted, max_amount,
+}
 import ./line { Plan }
 import ./losses { Losses }
 
@@ -15,6 +17,19 @@ pub fn add_routes(edit router: http.Router<Text>) { router.query("POST /estimate
 
 // Plans an order from scratch, or fails with 422 if it can't be made.
 pub fn plan_order(layout: Layout, quantity: Quantity, expected: Losses) -> BookPlan {
+  spec made = book_of(layout, expected)
+
+  // An order is refused for these two reasons, and for no other.
+  claim fails
+    == (not layout.binds_its_own_paper()
+      or any section in made.sections { books_from(section, made.binding, max_amount) < quantity })
+
+  claim if succeeds {
+    has_right_passes(result, made, quantity) and every at, section in made.sections {
+      is_least(result.sections[at].supply, section, made.binding, quantity)
+    }
+  }
+
   if not layout.binds_its_own_paper() {
     fail error.new(
       422,
@@ -23,12 +38,19 @@ pub fn plan_order(layout: Layout, quantity: Quantity, expected: Losses) -> BookP
     )
   }
 
-  plan = layout.book(pairing => expected.of(pairing)).plan(quantity)
+  proof allowed_sheets_can_be_counted(made, layout, pairing => expected.of(pairing), quantity)
+  plan = book_of(layout, expected).plan(quantity)
   if plan is some(found) and found.sections.all(section => section.supply <= max_amount) {
     return found
   }
 
   fail error.new(422, "A section would need over {max_amount} sheets.", code: "too_many_sheets")
+}
+
+fn book_of(layout: Layout, expected: Losses) -> Book {
+  claim is_unstarted(result, layout, pairing => expected.of(pairing))
+
+  layout.book(pairing => expected.of(pairing))
 }
 
 data Order is Json { quantity: Quantity, layout: Flat<Layout> }

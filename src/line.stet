@@ -178,3 +178,23 @@ proof fn stages_keep_order(stages: [Stage], less: Int, more: Int) {
 
   if not stages.is_empty() { stages_keep_order(stages[..stages.size - 1], less, more) }
 }
+
+// How many pieces come of one that goes through all of these cuts.
+pub spec fn pieces_from(cuts: [Pieces]) -> Int {
+  claim result >= 1
+
+  last = cuts.last() else return 1
+  pieces_from(cuts[..cuts.size - 1]) * last
+}
+
+pub proof fn only_cuts_add_pieces(stages: [Stage], cuts: [Pieces], supply: Int) {
+  require supply >= 0, stages.size == cuts.size
+  require every at, stage in stages { stage.waiting == 0 and stage.cut_into == cuts[at] }
+
+  claim stages_output(stages, supply) <= supply * pieces_from(cuts)
+  claim most_fed(stages, supply) <= supply * pieces_from(cuts)
+
+  if not stages.is_empty() {
+    only_cuts_add_pieces(stages[..stages.size - 1], cuts[..cuts.size - 1], supply)
+  }
+}

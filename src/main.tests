@@ -158,6 +158,13 @@ test "an order that can't be made is refused" {
   })
 }
 
+test "an order that needs exactly the most sheets is accepted" {
+  with_shop(() => {
+    expect estimate(98_039_117, flyer).int_at("sections.0.sheets") == 100_000_000
+    expect estimate(98_039_118, flyer).text_at("code") == "too_many_sheets"
+  })
+}
+
 // ## Jobs
 
 fn job_json(quantity: Int, made_as: Str) -> Text {

@@ -78,7 +78,7 @@ pub fn Progress.end_open_runs(edit self) {
 }
 
 // Returns what's left to do: the pieces where they are now, and the losses that are still to come.
-pub fn Progress.remaining(self, loss_of: fn(Pairing) -> Loss) -> Book {
+pub fn Progress.remaining(self, loss_of: pure fn(Pairing) -> Loss) -> Book {
   var remaining = @layout.book(loss_of)
   for at, stop in @stops {
     position = stop.place.position
