@@ -29,5 +29,5 @@ None.
 - A job's quantity and layout can't be changed. Close it and start another.
 - Papers and machines each have unique names. A job's sections have names that differ by more than case, and are referred to by their exact spelling.
 - An order has up to 100 sections. A section or the binding has up to 10 steps, which together cut a piece into at most 1,000. `per_book` is at most 1,000, and a job has at most 20,000 entries.
-- A quantity, a count or an issue of paper is at most 100,000,000, and an order that needs more sheets than that for a section gets 422. A shortage's `sheets` is null if a reprint would need more pieces than 64 bits can count.
+- A quantity, a count or an issue of paper is at most 100,000,000, and an order that needs more sheets than that for a section gets 422. A shortage's `sheets` is null only if that section's own reprint would need more pieces than 64 bits can count.
 - A starting loss has a setup of at most 1,000,000, and a running loss of at most 100%, to four places.

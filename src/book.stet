@@ -78,7 +78,20 @@ pub fn Book.plan(self, quantity: Count) -> BookPlan? {
   BookPlan { sections, binding }
 }
 
-// `section` is a position in the book. `sheets` is none if there's no plan, as they're too many.
+// Works out the sheets that this one section needs besides what it has.
+fn Section.reprint(self, binding: Line, quantity: Count) -> Count? {
+  claim match result {
+    some(sheets) => is_least(sheets, self, binding, quantity)
+    none => is_uncountable(self, binding, quantity)
+  }
+
+  sets = (binding.plan(quantity) catch _ { return none }).supply
+  sheets = (try @plan(sets)).supply
+  proof least_sets_need_least_sheets(self, binding, quantity, sets, sheets)
+  sheets
+}
+
+// `section` is a position in the book. `sheets` is none if the reprint is too large to count.
 pub data Shortage { section: Size, enough_for: Count, sheets: Count? }
 
 pub fn Book.shortages(self, quantity: Count) -> List<Shortage> {
@@ -94,7 +107,13 @@ pub fn Book.shortages(self, quantity: Count) -> List<Shortage> {
       }
   }
 
-  claim every shortage in result { (shortage.sheets is none) == (@plan(quantity) is none) }
+  // Only a section's own reprint can be too large, so one section never hides another's sheets.
+  claim every shortage in result {
+    if shortage.sheets is none {
+      is_uncountable(@sections[shortage.section], @binding, quantity)
+    }
+  }
+
   claim every shortage in result {
     shortage.enough_for == books_from(@sections[shortage.section], @binding, 0)
   }
@@ -103,12 +122,11 @@ pub fn Book.shortages(self, quantity: Count) -> List<Shortage> {
   claim every at in 1..result.size { result[at - 1].section < result[at].section }
   claim every shortage in result { shortage.enough_for < quantity and shortage.sheets != 0 }
 
-  plan = @plan(quantity)
   var shortages = List<Shortage>()
   for at, section in @sections {
     enough_for = section.enough_for(@binding)
     if enough_for >= quantity { continue }
-    sheets = plan.map(found => found.sections[at].supply)
+    sheets = section.reprint(@binding, quantity)
     shortages.push(Shortage { section: at, enough_for, sheets })
   }
 

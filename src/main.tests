@@ -349,6 +349,21 @@ test "what one job teaches can put another one short" {
   })
 }
 
+test "a reprint that's too large to count doesn't hide another section's" {
+  with_shop(() => {
+    folded_five_times = `{"machine_id": 2}, `.repeat(4) + `{"machine_id": 2}`
+    job = start_job(1000, booklet.replace(`{"machine_id": 2}`, folded_five_times))
+    _ = report(job, cover_press, 0, 110)
+    _ = issue(job, "text", 10_000_000)
+    _ = report(job, text_press, 10_000_001, 100)
+
+    // The folder's only run spoils ten million pieces for one good one.
+    expect report(job, folder, 1, 10_000_000, ends_run: true).json_at("job.shortages")
+      == `[{"section":"cover","sheets":10,"enough_for":964},`
+        + `{"section":"text","sheets":null,"enough_for":0}]`
+  })
+}
+
 // ## Corrections
 
 test "correcting a pallet mends the warning and what was learned" {
