@@ -1,8 +1,8 @@
 // Where a job's pieces are on the shop floor: a track for each section, and one for the binding.
 import ./layout { Layout, Step }
-import ./line { Pieces }
+import ./line { Pieces, pieces_from }
 import ./loss { Count }
-import ./track { NotEnough, Track, made_by }
+import ./track { NotEnough, Track, cuts_of, has_counted, made_by, unused_at }
 
 pub data Feed { track: Track, per_book: Pieces }
 
@@ -12,8 +12,27 @@ pub type Floor { pub readonly sections: List<Feed>, pub readonly binding: Track 
   // Every set that was gathered had its full share of every section.
   claim every feed in @sections { @binding.supplied * feed.per_book <= made_by(feed.track) }
 
+  // No set is gathered until the binding uses it.
+  claim @binding.supplied
+    == if @binding.stations.first() is some(first) { first.good + first.spoiled } else { 0 }
+
 // A machine's position in a section, or in the binding if `section` is none.
 pub data Place { section: Size?, position: Size }
+
+// Whether that many pieces are waiting at a place. At the binding's first machine they're sets,
+// each of which takes a share of every section.
+pub spec fn Floor.has_waiting(self, place: Place, pieces: Int) -> Bool {
+  if place.section is some(section) {
+    return @sections.get(section) is some(feed) and pieces <= unused_at(feed.track, place.position)
+  }
+
+  if place.position > 0 { return pieces <= unused_at(@binding, place.position) }
+  @has_made_sets(@binding.supplied + pieces)
+}
+
+spec fn Floor.has_made_sets(self, sets: Int) -> Bool {
+  every feed in @sections { sets * feed.per_book <= made_by(feed.track) }
+}
 
 pub fn Floor.new(layout: Layout) -> Floor {
   sections = layout.sections.map(section => Feed {
@@ -57,6 +76,8 @@ fn Floor.sets_ready(self) -> Count {
 }
 
 pub fn Floor.waiting(self, place: Place) -> Count {
+  claim @has_waiting(place, result) and not @has_waiting(place, result + 1)
+
   if place.section is some(section) { return @sections[section].track.waiting(place.position) }
   if place.position == 0 { @sets_ready() } else { @binding.waiting(place.position) }
 }
@@ -68,6 +89,17 @@ pub fn Floor.station(self, place: Place) -> track.Station {
 
 // Returns how many books are done. Without a binding, a set is a book.
 pub fn Floor.finished(self) -> Count {
+  claim match @binding.stations.last() {
+    some(last) => result == last.good * last.cut_into
+    none => @has_made_sets(result) and not @has_made_sets(result + 1)
+  }
+
+  // No book is counted as done without its share of every section.
+  claim every feed in @sections {
+    result * feed.per_book <= made_by(feed.track) * pieces_from(cuts_of(@binding.stations))
+  }
+
+  proof track.only_cuts_add_pieces(@binding, @binding.stations.size)
   if @binding.stations.is_empty() { @sets_ready() } else { @binding.output() }
 }
 
@@ -80,6 +112,34 @@ pub fn Floor.return_paper(edit self, section: Size) { @sections[section].track.r
 
 // Fails with NotEnough if that many aren't waiting there.
 pub fn Floor.count(edit self, place: Place, good: Count, spoiled: Count) {
+  claim succeeds == (old self).has_waiting(place, good + spoiled)
+  claim if fails { self == old self }
+
+  // The count goes to that machine, and to no other.
+  claim if succeeds {
+    match place.section {
+      some(section) => @binding == old @binding
+        and @sections.size == (old @sections).size
+        and every at, was in old @sections {
+          if at == section {
+            has_counted(
+              @sections[at].track.stations,
+              was.track.stations,
+              place.position,
+              good,
+              spoiled,
+            )
+              and @sections[at].track.supplied == was.track.supplied
+              and @sections[at].per_book == was.per_book
+          } else {
+            @sections[at] == was
+          }
+        }
+      none => @sections == old @sections
+        and has_counted(@binding.stations, (old @binding).stations, place.position, good, spoiled)
+    }
+  }
+
   if place.section is some(section) {
     return @sections[section].track.count(place.position, good, spoiled)
   }

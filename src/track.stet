@@ -1,6 +1,6 @@
 // What has been counted at each machine of one line. What's waiting at a machine is never stored:
 // it's what reached the machine, less what it has used.
-import ./line { Pieces }
+import ./line { Pieces, pieces_from }
 import ./loss { Count }
 
 // `good` is counted before the cut.
@@ -18,6 +18,31 @@ spec fn reaching(supplied: Int, stations: [Station], at: Int) -> Int {
 
 pub spec fn made_by(track: Track) -> Int {
   reaching(track.supplied, track.stations, track.stations.size)
+}
+
+// Each piece that reached a machine is good, spoiled or still waiting.
+pub spec fn unused_at(track: Track, at: Int) -> Int {
+  station = track.stations.get(at) else return 0
+  reaching(track.supplied, track.stations, at) - station.good - station.spoiled
+}
+
+// The station at `at` has that many more of each, and the others are as they were.
+pub spec fn has_counted(
+  now: [Station],
+  before: [Station],
+  at: Int,
+  good: Int,
+  spoiled: Int,
+) -> Bool {
+  now.size == before.size and every other, was in before {
+    if other == at {
+      now[at].good == was.good + good
+        and now[at].spoiled == was.spoiled + spoiled
+        and now[at].cut_into == was.cut_into
+    } else {
+      now[other] == was
+    }
+  }
 }
 
 // A count was for more than the machine had waiting.
@@ -73,20 +98,21 @@ pub fn Track.count(edit self, at: Size, good: Count, spoiled: Count) {
   claim if fails { self == old self }
   claim made_by(self) >= made_by(old self)
   claim @supplied == old @supplied and @stations.size == (old @stations).size
-  claim if succeeds {
-    every other, was in old @stations {
-      if other == at {
-        @stations[at].good == was.good + good
-          and @stations[at].spoiled == was.spoiled + spoiled
-          and @stations[at].cut_into == was.cut_into
-      } else {
-        @stations[other] == was
-      }
-    }
-  }
+  claim if succeeds { has_counted(@stations, old @stations, at, good, spoiled) }
 
   waiting = @waiting(at)
   if good > waiting - spoiled { fail NotEnough { waiting } }
   @stations[at].good += good
   @stations[at].spoiled += spoiled
+}
+
+pub spec fn cuts_of(stations: [Station]) -> [Pieces] { stations.map(station => station.cut_into) }
+
+pub proof fn only_cuts_add_pieces(track: Track, at: Int) {
+  require 0 <= at <= track.stations.size
+
+  claim reaching(track.supplied, track.stations, at)
+    <= track.supplied * pieces_from(cuts_of(track.stations)[..at])
+
+  if at > 0 { only_cuts_add_pieces(track, at - 1) }
 }
