@@ -2,7 +2,7 @@
 import ./layout { Layout, Step }
 import ./line { Pieces, pieces_from }
 import ./loss { Count }
-import ./track { NotEnough, Track, cuts_of, has_counted, made_by, unused_at }
+import ./track { NotEnough, Station, Track, cuts_of, has_counted, made_by, unused_at }
 
 pub data Feed { track: Track, per_book: Pieces }
 
@@ -34,7 +34,32 @@ spec fn Floor.has_made_sets(self, sets: Int) -> Bool {
   every feed in @sections { sets * feed.per_book <= made_by(feed.track) }
 }
 
+pub spec fn Floor.station_at(self, place: Place) -> Station? {
+  section = place.section else return @binding.stations.get(place.position)
+  (try @sections.get(section)).track.stations.get(place.position)
+}
+
+// The floor has the layout's sections, shares and cuts.
+pub spec fn Floor.follows(self, layout: Layout) -> Bool {
+  has_cuts_of(@binding, layout.binding_steps())
+    and @sections.size == layout.sections.size
+    and every at, section in layout.sections {
+      @sections[at].per_book == section.per_book and has_cuts_of(@sections[at].track, section.steps)
+    }
+}
+
+spec fn has_cuts_of(track: Track, steps: [Step]) -> Bool {
+  track.stations.size == steps.size
+    and every at, step in steps { track.stations[at].cut_into == step.cut_into }
+}
+
 pub fn Floor.new(layout: Layout) -> Floor {
+  claim result.follows(layout)
+  claim every feed in result.sections { feed.track.supplied == 0 }
+  claim every place: Place {
+    if result.station_at(place) is some(station) { station.good == 0 and station.spoiled == 0 }
+  }
+
   sections = layout.sections.map(section => Feed {
     track: track_of(section.steps),
     per_book: section.per_book,
@@ -82,7 +107,9 @@ pub fn Floor.waiting(self, place: Place) -> Count {
   if place.position == 0 { @sets_ready() } else { @binding.waiting(place.position) }
 }
 
-pub fn Floor.station(self, place: Place) -> track.Station {
+pub fn Floor.station(self, place: Place) -> Station {
+  claim result == @station_at(place)
+
   if place.section is some(section) { return @sections[section].track.stations[place.position] }
   @binding.stations[place.position]
 }

@@ -1,13 +1,11 @@
 // How far a job has come, which is worked out by replaying its entries in order.
 import ./book { Book }
 import ./floor { Floor, Place }
-import ./layout { Layout, Pairing, Step, max_amount }
+import ./layout { Layout, Pairing, max_amount }
 import ./loss { Count, Loss }
+import ./stop { Stop, are_stops_of, list_stops }
 
 pub type Amount = Int where 0 <= it <= max_amount
-
-// A step of the job, wherever it is in the layout.
-pub data Stop { place: Place, pairing: Pairing }
 
 // `stop` is a position in `Progress.stops`. The counts are of what was fed, before any cut.
 pub data Pallet { stop: Size, good: Amount, spoiled: Amount, ends_run: Bool }
@@ -24,22 +22,11 @@ pub type Progress {
   open_runs: Map<Size, Run> = Map(),
   pub readonly ended_runs: List<Run> = [],
 }
+  claim @floor.follows(@layout)
+  claim are_stops_of(@stops, @layout)
 
 pub fn Progress.new(layout: Layout) -> Progress {
-  var stops = List<Stop>()
-  for at, section in layout.sections { stops.append(stops_of(section.steps, at, section.paper_id)) }
-  if layout.binding is some(binding) {
-    stops.append(stops_of(binding.steps, none, binding.paper_id))
-  }
-
-  Progress { layout, stops, floor: Floor.new(layout) }
-}
-
-fn stops_of(steps: [Step], section: Size?, paper_id: Int) -> List<Stop> {
-  List.filled_by(steps.size, position => Stop {
-    place: Place { section, position },
-    pairing: Pairing { machine_id: steps[position].machine_id, paper_id },
-  })
+  Progress { layout, stops: list_stops(layout), floor: Floor.new(layout) }
 }
 
 // Fails with track.NotEnough if a pallet has more than was waiting at its machine.

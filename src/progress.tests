@@ -1,4 +1,4 @@
-import ./layout { Binding, Section }
+import ./layout { Binding, Section, Step }
 import ./loss { whole }
 import ./line
 
