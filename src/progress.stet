@@ -1,4 +1,6 @@
 // How far a job has come, which is worked out by replaying its entries in order.
+part history
+
 import ./book { Book }
 import ./floor { Floor, Place }
 import ./layout { Layout, Pairing, max_amount }
@@ -16,23 +18,51 @@ pub type Entry = paper(section: Size, sheets: Amount) | pallet(Pallet)
 pub data Run { stop: Size, good: Count, spoiled: Count, last_entry: Int }
 
 pub type Progress {
-  layout: Layout,
+  pub readonly layout: Layout,
   pub readonly stops: List<Stop>,
   pub readonly floor: Floor,
   open_runs: Map<Size, Run> = Map(),
   pub readonly ended_runs: List<Run> = [],
+  pub readonly history: ProofOnly<List<Event>> = proof_only([]),
 }
   claim @floor.follows(@layout)
   claim are_stops_of(@stops, @layout)
 
+  // Each machine's counts are the totals of its pallets, so none is lost or counted twice.
+  claim every at, stop in @stops {
+    @floor.station_at(stop.place) is some(station)
+      and station.good == good_in(pallets_at(@history, at))
+      and station.spoiled == spoiled_in(pallets_at(@history, at))
+  }
+
+  claim every at, feed in @floor.sections {
+    feed.track.supplied == sheets_kept(@history, @stops, at)
+  }
+
 pub fn Progress.new(layout: Layout) -> Progress {
+  claim result.layout == layout and result.history.is_empty() and result.ended_runs.is_empty()
+
   Progress { layout, stops: list_stops(layout), floor: Floor.new(layout) }
 }
 
 // Fails with track.NotEnough if a pallet has more than was waiting at its machine.
 pub fn Progress.apply(edit self, id: Int, entry: Entry) {
+  // Every entry that the floor has the pieces for is taken, and any other changes nothing.
+  claim succeeds
+    == if entry is :pallet(pallet) {
+      (old @floor).has_waiting(@stops[pallet.stop].place, pallet.good + pallet.spoiled)
+    }
+
+  claim if fails { identical(self, old self) }
+  claim if succeeds {
+    @history == old @history + [:entry(id, entry)] and @layout == old @layout
+  }
+
   match entry {
-    :paper(section, sheets) => @floor.issue_paper(section, sheets)
+    :paper(section, sheets) => {
+      @floor.issue_paper(section, sheets)
+      @history = proof_only(@history + [:entry(id, entry)])
+    }
     :pallet(pallet) => @count(id, pallet)
   }
 }
@@ -40,6 +70,7 @@ pub fn Progress.apply(edit self, id: Int, entry: Entry) {
 fn Progress.count(edit self, id: Int, pallet: Pallet) {
   place = @stops[pallet.stop].place
   @floor.count(place, pallet.good, pallet.spoiled)
+  @history = proof_only(@history + [:entry(id, :pallet(pallet))])
 
   edit run = @open_runs.get_or_insert(pallet.stop, Run {
     stop: pallet.stop,
@@ -60,8 +91,11 @@ fn Progress.count(edit self, id: Int, pallet: Pallet) {
 }
 
 pub fn Progress.end_open_runs(edit self) {
+  claim @history == old @history + [:closing] and @layout == old @layout
+
   @ended_runs.append(@open_runs.values())
   @open_runs.clear()
+  @history = proof_only(@history + [:closing])
 }
 
 // Returns what's left to do: the pieces where they are now, and the losses that are still to come.
