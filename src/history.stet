@@ -39,3 +39,42 @@ spec fn is_first_of(section: Int, stops: [Stop], at: Int) -> Bool {
     and its == section
     and stop.place.position == 0
 }
+
+// ## Runs
+
+// A stop's pallets since its last run ended.
+spec fn open_pallets(history: [Event], stop: Int) -> [Counted] {
+  last = history.last() else return []
+  earlier = open_pallets(history[..history.size - 1], stop)
+  match last {
+    :entry(_, :pallet(pallet)) if pallet.stop == stop and pallet.ends_run => []
+    :entry(id, :pallet(pallet)) if pallet.stop == stop => earlier + [Counted { id, pallet }]
+    :entry(_, _) => earlier
+    :closing => []
+  }
+}
+
+spec fn is_run_of(run: Run, pallets: [Counted]) -> Bool {
+  pallets.last() is some(last)
+    and run.stop == last.pallet.stop
+    and run.last_entry == last.id
+    and run.good == good_in(pallets)
+    and run.spoiled == spoiled_in(pallets)
+}
+
+spec fn are_open_runs_of(runs: [Run], history: [Event]) -> Bool {
+  (every run in runs { is_run_of(run, open_pallets(history, run.stop)) }) and every stop: Size {
+    runs.count(run => run.stop == stop)
+      == if open_pallets(history, stop).is_empty() { 0 } else { 1 }
+  }
+}
+
+spec fn pieces_in_runs(runs: [Run]) -> Int { runs.sum(run => run.good + run.spoiled) }
+
+spec fn pieces_on_pallets(history: [Event]) -> Int {
+  history.sum(event => if event is :entry(_, :pallet(pallet)) {
+    pallet.good + pallet.spoiled
+  } else {
+    0
+  })
+}

@@ -39,6 +39,17 @@ pub type Progress {
     feed.track.supplied == sheets_kept(@history, @stops, at)
   }
 
+  claim every stop: Size {
+    match @open_runs.get(stop) {
+      some(run) => run.stop == stop and is_run_of(run, open_pallets(@history, stop))
+      none => open_pallets(@history, stop).is_empty()
+    }
+  }
+
+  // No piece is left out of the runs, or is in two of them.
+  claim pieces_in_runs(@ended_runs) + pieces_in_runs(@open_runs.values())
+    == pieces_on_pallets(@history)
+
 pub fn Progress.new(layout: Layout) -> Progress {
   claim result.layout == layout and result.history.is_empty() and result.ended_runs.is_empty()
 
@@ -56,6 +67,15 @@ pub fn Progress.apply(edit self, id: Int, entry: Entry) {
   claim if fails { identical(self, old self) }
   claim if succeeds {
     @history == old @history + [:entry(id, entry)] and @layout == old @layout
+  }
+
+  // A run is a stop's pallets up to one that ends it.
+  claim if succeeds and entry is :pallet(pallet) and pallet.ends_run {
+    @ended_runs.last() is some(run)
+      and @ended_runs == old @ended_runs + [run]
+      and is_run_of(run, open_pallets(old @history, pallet.stop) + [Counted { id, pallet }])
+  } else {
+    @ended_runs == old @ended_runs
   }
 
   match entry {
@@ -92,6 +112,10 @@ fn Progress.count(edit self, id: Int, pallet: Pallet) {
 
 pub fn Progress.end_open_runs(edit self) {
   claim @history == old @history + [:closing] and @layout == old @layout
+
+  // Each stop that has open pallets gets one more run, which is theirs.
+  claim (old @ended_runs).is_prefix_of(@ended_runs)
+  claim are_open_runs_of(@ended_runs[(old @ended_runs).size..], old @history)
 
   @ended_runs.append(@open_runs.values())
   @open_runs.clear()
