@@ -34,9 +34,13 @@ spec fn Floor.has_made_sets(self, sets: Int) -> Bool {
   every feed in @sections { sets * feed.per_book <= made_by(feed.track) }
 }
 
+pub spec fn Floor.track_at(self, place: Place) -> Track? {
+  section = place.section else return @binding
+  (try @sections.get(section)).track
+}
+
 pub spec fn Floor.station_at(self, place: Place) -> Station? {
-  section = place.section else return @binding.stations.get(place.position)
-  (try @sections.get(section)).track.stations.get(place.position)
+  (try @track_at(place)).stations.get(place.position)
 }
 
 // The floor has the layout's sections, shares and cuts.

@@ -1,11 +1,13 @@
 // How far a job has come, which is worked out by replaying its entries in order.
-part history
+part history, proofs/progress
 
 import ./book { Book }
 import ./floor { Floor, Place }
 import ./layout { Layout, Pairing, max_amount }
+import ./line { Stage }
 import ./loss { Count, Loss }
-import ./stop { Stop, are_stops_of, list_stops }
+import ./stop { Stop, are_stops_of, list_stops, pairing_at }
+import ./track { Track, made_by, unused_at }
 
 pub type Amount = Int where 0 <= it <= max_amount
 
@@ -107,7 +109,19 @@ fn Progress.count(edit self, id: Int, pallet: Pallet) {
   if @open_runs.swap_remove(pallet.stop) is some(ended) { @ended_runs.push(ended) }
 
   // Printing on the rest would be a reprint, so those sheets mustn't hide a shortage.
-  if place.section is some(section) and place.position == 0 { @floor.return_paper(section) }
+  if place.section is some(section) and place.position == 0 {
+    // This section keeps what its first step has used, and the others keep what they had.
+    prove every at, feed in @floor.sections {
+      sheets_kept(@history, @stops, at)
+        == if at == section {
+          feed.track.stations[0].good + feed.track.stations[0].spoiled
+        } else {
+          feed.track.supplied
+        }
+    }
+
+    @floor.return_paper(section)
+  }
 }
 
 pub fn Progress.end_open_runs(edit self) {
@@ -124,8 +138,32 @@ pub fn Progress.end_open_runs(edit self) {
 
 // Returns what's left to do: the pieces where they are now, and the losses that are still to come.
 pub fn Progress.remaining(self, loss_of: pure fn(Pairing) -> Loss) -> Book {
+  claim has_pieces_of(result, @floor)
+
+  // Each step has the loss of its own machine and paper. All that its open run has spoiled counts
+  // toward the setup, and a good piece shows that the setup is over.
+  claim every at, stop in @stops {
+    stage_at(result, stop.place) is some(stage)
+      and is_loss_to_come(stage.loss, loss_of(stop.pairing), open_pallets(@history, at))
+  }
+
   var remaining = @layout.book(loss_of)
   for at, stop in @stops {
+    invariant has_shape_of(remaining, @floor)
+    invariant every later in at..@stops.size {
+      stage_at(remaining, @stops[later].place) is some(stage)
+        and @floor.station_at(@stops[later].place) is some(station)
+        and stage.loss == loss_of(@stops[later].pairing)
+        and stage.cut_into == station.cut_into
+    }
+
+    invariant every done in 0..at {
+      stage_at(remaining, @stops[done].place) is some(stage)
+        and is_loss_to_come(stage.loss, loss_of(@stops[done].pairing), open_pallets(@history, done))
+        and is_stage_of(stage, @floor, @stops[done].place)
+    }
+
+    proof any_good_piece_shows_in_total(open_pallets(@history, at))
     position = stop.place.position
     if stop.place.section is some(section) {
       edit stage = remaining.sections[section].line.stages[position]
@@ -140,7 +178,25 @@ pub fn Progress.remaining(self, loss_of: pure fn(Pairing) -> Loss) -> Book {
     }
   }
 
-  for at in 0..remaining.sections.size { remaining.sections[at].line.ready = @floor.ready(at) }
+  proof stops_cover_the_floor(remaining, self)
+  spec staged = remaining
+  for at in 0..remaining.sections.size {
+    invariant remaining.binding == staged.binding
+      and remaining.sections.size == staged.sections.size
+    invariant every other, section in staged.sections {
+      remaining.sections[other].line.stages == section.line.stages
+        and remaining.sections[other].per_book == section.per_book
+    }
+
+    invariant every done in 0..at {
+      remaining.sections[done].line.ready
+        == made_by(@floor.sections[done].track)
+          - @floor.binding.supplied * @floor.sections[done].per_book
+    }
+
+    remaining.sections[at].line.ready = @floor.ready(at)
+  }
+
   remaining.binding.ready = @floor.binding.output()
   remaining
 }
@@ -149,4 +205,34 @@ pub fn Progress.remaining(self, loss_of: pure fn(Pairing) -> Loss) -> Book {
 fn setup_left(setup: Count, open_run: Run?) -> Count {
   run = open_run else return setup
   if run.good > 0 { 0 } else { max(setup - run.spoiled, 0) }
+}
+
+spec fn is_loss_to_come(to_come: Loss, in_full: Loss, open: [Counted]) -> Bool {
+  is_set_up = open.any(counted => counted.pallet.good > 0)
+  to_come.running_percent == in_full.running_percent
+    and to_come.setup == if is_set_up { 0 } else { max(in_full.setup - spoiled_in(open), 0) }
+}
+
+spec fn stage_at(book: Book, place: Place) -> Stage? {
+  section = place.section else return book.binding.stages.get(place.position)
+  (try book.sections.get(section)).line.stages.get(place.position)
+}
+
+// Each piece on the floor is in the book once, at the place where it's waiting.
+pub spec fn has_pieces_of(book: Book, floor: Floor) -> Bool {
+  has_unused_of(book.binding.stages, floor.binding)
+    and book.binding.ready == made_by(floor.binding)
+    and book.sections.size == floor.sections.size
+    and every at, feed in floor.sections {
+      has_unused_of(book.sections[at].line.stages, feed.track)
+        and book.sections[at].per_book == feed.per_book
+        and book.sections[at].line.ready
+          == made_by(feed.track) - floor.binding.supplied * feed.per_book
+    }
+}
+
+spec fn has_unused_of(stages: [Stage], track: Track) -> Bool {
+  stages.size == track.stations.size and every at, stage in stages {
+    stage.waiting == unused_at(track, at) and stage.cut_into == track.stations[at].cut_into
+  }
 }

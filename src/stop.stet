@@ -16,7 +16,7 @@ pub spec fn are_stops_of(stops: [Stop], layout: Layout) -> Bool {
     and are_in_order(stops)
 }
 
-spec fn pairing_at(layout: Layout, place: Place) -> Pairing? {
+pub spec fn pairing_at(layout: Layout, place: Place) -> Pairing? {
   if place.section is some(at) {
     section = try layout.sections.get(at)
     step = try section.steps.get(place.position)
