@@ -3,9 +3,11 @@ import format { Flat }
 import json { Json }
 import server/row_ids { Id }
 import ./access { Jobs }
+import ./book { Book, Section, books_from, is_least, is_uncountable }
 import ./job_store { Job }
+import ./line { Line }
 import ./losses { Losses }
-import ./progress { Progress }
+import ./progress { Progress, has_losses_to_come, has_pieces_of }
 
 type Status = enough | short | complete | closed
 
@@ -27,6 +29,21 @@ pub data Outlook is Json {
 pub Outlook is row_ids.Searchable { skip shortages }
 
 pub fn outlook(job: Job, progress: Progress, losses: Losses) -> Outlook {
+  claim result.finished == progress.floor.finished()
+  claim (result.status is :closed) == job.is_closed
+  claim (result.status is :short) == not result.shortages.is_empty()
+  claim if not job.is_closed {
+    result.expected == remaining_of(progress, losses).expected()
+      and are_shortages_of(result.shortages, remaining_of(progress, losses), job)
+  }
+
+  // No job falls short without a warning, and no job that's done is told to reprint.
+  claim result.finished <= result.expected
+  claim if not job.is_closed {
+    (result.status is :short) == (result.expected < job.quantity)
+      and (result.status is :complete) == (result.finished >= job.quantity)
+  }
+
   finished = progress.floor.finished()
   closed = Outlook {
     id: job.id,
@@ -40,7 +57,15 @@ pub fn outlook(job: Job, progress: Progress, losses: Losses) -> Outlook {
 
   if job.is_closed { return closed }
 
-  remaining = progress.remaining(pairing => losses.of(pairing))
+  remaining = remaining_of(progress, losses)
+
+  // The books that are done are among those that each section is enough for.
+  prove every section in remaining.sections {
+    finished <= books_from(section, remaining.binding, 0)
+  } by {
+    cases progress.floor.binding.stations.is_empty()
+  }
+
   shortages = remaining.shortages(job.quantity).map(shortage => Shortage {
     section: job.layout.value.sections[shortage.section].name,
     sheets: shortage.sheets,
@@ -49,6 +74,39 @@ pub fn outlook(job: Job, progress: Progress, losses: Losses) -> Outlook {
 
   status = open_status(is_short: not shortages.is_empty(), is_done: finished >= job.quantity)
   Outlook { ..closed, status, expected: remaining.expected(), shortages }
+}
+
+fn remaining_of(progress: Progress, losses: Losses) -> Book {
+  claim has_pieces_of(result, progress.floor)
+  claim has_losses_to_come(result, progress, pairing => losses.of(pairing))
+
+  progress.remaining(pairing => losses.of(pairing))
+}
+
+// Each section that falls short is named, and each warning has the figures of the section it names.
+spec fn are_shortages_of(shortages: [Shortage], remaining: Book, job: Job) -> Bool {
+  named = job.layout.value.sections
+  (every at, section in remaining.sections {
+    if books_from(section, remaining.binding, 0) < job.quantity {
+      at < named.size and any shortage in shortages { shortage.section == named[at].name }
+    }
+  })
+    and every shortage in shortages {
+      any at, section in remaining.sections {
+        at < named.size
+          and shortage.section == named[at].name
+          and has_figures_of(shortage, section, remaining.binding, job.quantity)
+      }
+    }
+}
+
+spec fn has_figures_of(shortage: Shortage, section: Section, binding: Line, quantity: Int) -> Bool {
+  shortage.enough_for == books_from(section, binding, 0)
+    and shortage.enough_for < quantity
+    and match shortage.sheets {
+      some(sheets) => is_least(sheets, section, binding, quantity)
+      none => is_uncountable(section, binding, quantity)
+    }
 }
 
 table open_status(is_short: Bool, is_done: Bool) -> Status {

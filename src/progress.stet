@@ -139,13 +139,7 @@ pub fn Progress.end_open_runs(edit self) {
 // Returns what's left to do: the pieces where they are now, and the losses that are still to come.
 pub fn Progress.remaining(self, loss_of: pure fn(Pairing) -> Loss) -> Book {
   claim has_pieces_of(result, @floor)
-
-  // Each step has the loss of its own machine and paper. All that its open run has spoiled counts
-  // toward the setup, and a good piece shows that the setup is over.
-  claim every at, stop in @stops {
-    stage_at(result, stop.place) is some(stage)
-      and is_loss_to_come(stage.loss, loss_of(stop.pairing), open_pallets(@history, at))
-  }
+  claim has_losses_to_come(result, self, loss_of)
 
   var remaining = @layout.book(loss_of)
   for at, stop in @stops {
@@ -207,6 +201,20 @@ fn setup_left(setup: Count, open_run: Run?) -> Count {
   if run.good > 0 { 0 } else { max(setup - run.spoiled, 0) }
 }
 
+// Each step has what's left of the loss of its own machine and paper.
+pub spec fn has_losses_to_come(
+  book: Book,
+  progress: Progress,
+  loss_of: pure fn(Pairing) -> Loss,
+) -> Bool {
+  every at, stop in progress.stops {
+    stage_at(book, stop.place) is some(stage)
+      and is_loss_to_come(stage.loss, loss_of(stop.pairing), open_pallets(progress.history, at))
+  }
+}
+
+// What an open run has spoiled counts toward its setup, and a good piece shows that the setup is
+// over.
 spec fn is_loss_to_come(to_come: Loss, in_full: Loss, open: [Counted]) -> Bool {
   is_set_up = open.any(counted => counted.pallet.good > 0)
   to_come.running_percent == in_full.running_percent
