@@ -8,7 +8,7 @@ import server/row
 import server/row_ids { Id }
 import ./access { Jobs }
 import ./layout { Layout, Quantity }
-import ./progress { Amount, Entry, Progress }
+import ./progress { Amount, Entry, Event, Progress }
 import ./track { NotEnough }
 
 pub data Job is Row {
@@ -93,6 +93,19 @@ fn EntryRow.entry(self, layout: Layout) -> Entry? {
   })
 }
 
+spec fn EntryRow.says(self, event: Event, layout: Layout) -> Bool {
+  :entry(id, entry) = event else return false
+  id == @id and match entry {
+    :paper(at, sheets) =>
+      layout.sections.get(at) is some(section) and @section == section.name and @sheets == sheets
+    :pallet(pallet) => @step is some(step)
+      and step == pallet.stop + 1
+      and @good == pallet.good
+      and @spoiled == pallet.spoiled
+      and @ends_run == pallet.ends_run
+  }
+}
+
 pub data SignedEntry is Json, Row {
   entry: Flat<EntryRow>,
   recorded_by: Int,
@@ -114,8 +127,23 @@ pub fn replay(edit tx: Tx, job: Job) -> Progress {
     where job_id = {job.id} order by id
     """)
 
+  replay_rows(job, rows)
+}
+
+fn replay_rows(job: Job, rows: [EntryRow]) -> Progress {
+  // Each row is replayed once and in order, and only a closed job's open runs are ended.
+  claim if succeeds {
+    result.layout == job.layout.value
+      and result.history.size == rows.size + Int(job.is_closed)
+      and (every at, stored in rows { stored.says(result.history[at], job.layout.value) })
+      and if job.is_closed { result.history[rows.size] is :closing }
+  }
+
   var replayed = Progress.new(job.layout.value)
-  for stored in rows {
+  for at, stored in rows {
+    invariant replayed.layout == job.layout.value and replayed.history.size == at
+    invariant every done in 0..at { rows[done].says(replayed.history[done], job.layout.value) }
+
     entry = stored.entry(job.layout.value) else panic("an entry is checked before it's saved")
     replayed.apply(stored.id, entry) catch NotEnough(e) {
       :pallet(pallet) = entry else panic("only a pallet is refused")
