@@ -26,6 +26,14 @@ const max_entries = 20_000
 data Recorded is Json { entry_id: Int, job: Outlook }
 
 fn add_pallet(caller: SignedIn<Text>, edit tx: Tx, id: Int, pallet: Pallet) -> Created<Recorded> {
+  claim before job_store.add_pallet(_, changed, _, _) {
+    last job_store.lock returned locked and locked.id == changed.id
+  }
+
+  claim if succeeds {
+    after job_store.add_pallet returned _ { settle returned _ }
+  }
+
   job = lock_to_add(edit tx, id)
   check_pallet(job, pallet)
   entry_id = job_store.add_pallet(edit tx, job, pallet, caller.id)
@@ -33,6 +41,14 @@ fn add_pallet(caller: SignedIn<Text>, edit tx: Tx, id: Int, pallet: Pallet) -> C
 }
 
 fn add_paper(caller: SignedIn<Text>, edit tx: Tx, id: Int, paper: Paper) -> Created<Recorded> {
+  claim before job_store.add_paper(_, changed, _, _) {
+    last job_store.lock returned locked and locked.id == changed.id
+  }
+
+  claim if succeeds {
+    after job_store.add_paper returned _ { settle returned _ }
+  }
+
   job = lock_to_add(edit tx, id)
   check_paper(job, paper)
   entry_id = job_store.add_paper(edit tx, job, paper, caller.id)
@@ -46,6 +62,14 @@ fn correct_pallet(
   entry_id: Int,
   pallet: Pallet,
 ) -> Recorded {
+  claim before job_store.correct_pallet(_, changed, _, _, _) {
+    last job_store.lock returned locked and locked.id == changed.id
+  }
+
+  claim if succeeds {
+    after job_store.correct_pallet returned _ { settle returned _ }
+  }
+
   job = job_store.lock(edit tx, id)
   check_pallet(job, pallet)
   job_store.correct_pallet(edit tx, job, entry_id, pallet, caller.id)
@@ -59,6 +83,14 @@ fn correct_paper(
   entry_id: Int,
   paper: Paper,
 ) -> Recorded {
+  claim before job_store.correct_paper(_, changed, _, _, _) {
+    last job_store.lock returned locked and locked.id == changed.id
+  }
+
+  claim if succeeds {
+    after job_store.correct_paper returned _ { settle returned _ }
+  }
+
   job = job_store.lock(edit tx, id)
   check_paper(job, paper)
   job_store.correct_paper(edit tx, job, entry_id, paper, caller.id)
@@ -103,6 +135,8 @@ fn check_paper(job: Job, paper: Paper) {
 
 // Follows each change to a job's entries, and rolls it back if they no longer add up.
 fn settle(edit tx: Tx, job: Job, entry_id: Int) -> Recorded {
+  claim if succeeds { job_store.replay returned _ and losses.learn returned _ }
+
   progress = job_store.replay(edit tx, job) catch Overdrawn(e) {
     fail error.conflict(
       "Step {e.step} would use {e.used} pieces, when only {e.waiting} were waiting there.",

@@ -75,8 +75,11 @@ fn reopen_job(_: Estimator, edit tx: Tx, id: Int) { set_closed(edit tx, id, fals
 
 // A closed job's open runs count as ended, so this changes what's learned from it.
 fn set_closed(edit tx: Tx, id: Int, is_closed: Bool) {
+  claim before job_store.replay(_, replayed) { replayed.is_closed == is_closed }
+  claim if succeeds { losses.learn returned _ }
+
   before = job_store.lock(edit tx, id)
   job = Job { ..copy before, is_closed }
   tx.save(access.jobs(), before, job)
-  losses.learn(edit tx, id, job_store.progress_of(edit tx, job))
+  losses.learn(edit tx, job.id.value, job_store.progress_of(edit tx, job))
 }

@@ -14,7 +14,24 @@ import ./catalog
 import ./database
 import ./entries
 import ./estimates
+import ./job_store
 import ./jobs
+import ./losses
+
+// Only these handlers write entries. Each claims to lock the job first and settle it afterward,
+// except `start_job`, whose job has no runs, and which nobody else can see yet.
+claim never uses job_store.add_pallet except [entries.add_pallet]
+claim never uses job_store.add_paper except [entries.add_paper, jobs.start_job]
+claim never uses job_store.correct_pallet except [entries.correct_pallet]
+claim never uses job_store.correct_paper except [entries.correct_paper]
+
+// A job's runs are only stored under its lock, and from the latest replay of that job.
+claim before losses.learn(_, job_id, progress) inside db.change {
+  (any job_store.lock(_, _) returned locked { locked.id.value == job_id })
+    and last job_store.replay(_, job) returned replayed
+    and job.id.value == job_id
+    and identical(replayed, progress)
+}
 
 fn add_routes(edit router: http.Router<Text>) {
   accounts.add_routes(edit router)
