@@ -1,6 +1,7 @@
 import ./layout { Binding, Section, Step }
 import ./loss { whole }
 import ./line
+import ./model
 
 // The stops of `booklet`.
 const cover_press = 0
@@ -140,4 +141,152 @@ test "whatever has happened, the reprint finishes the job and a sheet less doesn
     fewer[section] -= 1
     expect finish_by_hand(progress, expected, fewer) < quantity
   }
+}
+
+// ## Any layout, with a loss for each machine and paper
+
+type Few = Int where 1 <= it <= 3
+type SmallOrder = Int where 1 <= it <= 100
+type PaperId = Int where 1 <= it <= 2
+type SmallRate = loss.Percent where 0 <= it <= 40
+
+data DrawnStep { machine_id: Few, cut_into: Few }
+data DrawnLine { paper_id: PaperId, per_book: Few, steps: [DrawnStep; 3], step_count: Few }
+data DrawnLoss { setup: Small, running_percent: SmallRate }
+
+data Shop {
+  sections: [DrawnLine; 3],
+  section_count: Few,
+  binding: DrawnLine?,
+  losses: [[DrawnLoss; 2]; 3],
+}
+
+fn DrawnLine.used_steps(self) -> List<Step> {
+  @steps[..@step_count].map(step => Step { machine_id: step.machine_id, cut_into: step.cut_into })
+}
+
+fn Shop.layout(self) -> Layout {
+  Layout {
+    sections: List.filled_by(@section_count, at => Section {
+      name: "section {at}",
+      paper_id: @sections[at].paper_id,
+      per_book: @sections[at].per_book,
+      steps: @sections[at].used_steps(),
+    }),
+    binding: @binding.map(drawn => Binding { paper_id: drawn.paper_id, steps: drawn.used_steps() }),
+  }
+}
+
+fn Shop.loss_of(self, pairing: Pairing) -> Loss {
+  drawn = @losses[pairing.machine_id - 1][pairing.paper_id - 1]
+  Loss { setup: drawn.setup, running_percent: drawn.running_percent }
+}
+
+fn Shop.estimate(self, quantity: Count) -> book.BookPlan {
+  @layout().book(pairing => @loss_of(pairing)).plan(quantity) else panic("it's small")
+}
+
+fn Shop.books_after_reprint(self, take piles: model.Job, sheets: [(Size, Int)]) -> Int {
+  for (section, count) in sheets { piles.issue(section, count) }
+  piles.finish(pairing => @loss_of(pairing))
+}
+
+fn Shop.expect_same_outlook(self, progress: Progress, piles: model.Job, quantity: Count) {
+  for at, stop in progress.stops {
+    expect progress.floor.waiting(stop.place) == piles.waiting(at)
+  }
+
+  expect progress.floor.finished() == piles.books()
+
+  remaining = progress.remaining(pairing => @loss_of(pairing))
+  expect remaining.expected() == @books_after_reprint(piles, [])
+
+  reprints = remaining.shortages(quantity)
+    .map(shortage => (shortage.section, Int(shortage.sheets else panic("it's small"))))
+  expect @books_after_reprint(piles, reprints) >= quantity
+  for at in 0..reprints.size {
+    var fewer = copy reprints
+    fewer[at].1 -= 1
+    expect fewer[at].1 >= 0 and @books_after_reprint(piles, fewer) < quantity
+  }
+}
+
+type Quarters = Int where 0 <= it <= 4
+
+// A machine's turn: it uses some quarters of its pile, or claims one more piece than it has.
+type Turn = use(quarters: Quarters, spoiled: Small, ends_run: Bool) | overdraw | get_paper(Small)
+
+test "a job agrees with piles that are moved by hand" (
+  shop: Shop,
+  quantity: SmallOrder,
+  turns: [Turn; 48],
+) {
+  var progress = Progress.new(shop.layout()), piles = model.Job.new(shop.layout())
+  for section, plan in shop.estimate(quantity).sections {
+    progress.apply(0, :paper(section, plan.supply))
+    piles.issue(section, plan.supply)
+  }
+
+  // Pallets go round the machines in order, so that pieces reach the last of them.
+  var stop: Size = 0
+  for id, turn in turns {
+    waiting = piles.waiting(stop)
+    match turn {
+      :use(quarters, most_spoiled, ends_run) => {
+        spoiled = min(most_spoiled, waiting)
+        good = (waiting - spoiled) * quarters / 4
+        progress.apply(id, :pallet(Pallet { stop, good, spoiled, ends_run }))
+        expect piles.report(id, stop, good, spoiled, ends_run)
+        stop = (stop + 1) % piles.machines.size
+      }
+      :overdraw => {
+        expect progress.report(stop, waiting, 1) fails track.NotEnough { .. }
+      }
+      :get_paper(sheets) => {
+        progress.apply(id, :paper(id % shop.section_count, sheets))
+        piles.issue(id % shop.section_count, sheets)
+      }
+    }
+
+    shop.expect_same_outlook(progress, piles, quantity)
+  }
+
+  progress.end_open_runs()
+  piles.close()
+  expect progress.ended_runs.sorted_by(run => run.last_entry).map(run => model.Run {
+    step: run.stop,
+    good: run.good,
+    spoiled: run.spoiled,
+    last_entry: run.last_entry,
+  }) == piles.ended_runs.sorted_by(run => run.last_entry)
+}
+
+// This has no rule for setups. One that was allowed for twice would show as a warning.
+test "a job that goes as it was estimated is never warned, wherever its pallets end" (
+  shop: Shop,
+  quantity: SmallOrder,
+  splits: [(Quarters, Quarters); 12],
+) {
+  plan = shop.estimate(quantity)
+  var progress = Progress.new(shop.layout())
+  for at, section in plan.sections { progress.apply(0, :paper(at, section.supply)) }
+
+  for stop, pass in plan.sections.flat_map(section => section.passes) + plan.binding.passes {
+    expected = shop.loss_of(progress.stops[stop].pairing)
+    setting_up = expected.setup * splits[stop].0 / 4
+    good = pass.good * splits[stop].1 / 4
+    spoiled = expected.setup + good * expected.millionths() / whole
+    pallets = [
+      Pallet { stop, good: 0, spoiled: setting_up, ends_run: false },
+      Pallet { stop, good, spoiled: spoiled - setting_up, ends_run: false },
+      Pallet { stop, good: pass.good - good, spoiled: pass.spoiled - spoiled, ends_run: true },
+    ]
+
+    for pallet in pallets {
+      progress.apply(0, :pallet(pallet))
+      expect progress.remaining(pairing => shop.loss_of(pairing)).shortages(quantity).is_empty()
+    }
+  }
+
+  expect progress.floor.finished() >= quantity
 }
