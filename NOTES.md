@@ -22,7 +22,7 @@ None.
 - When a section's first step ends its run, its blank sheets go back to stock, so that they can't hide a reprint. Pieces at later steps stay in the job.
 - A machine stays set up from its first good piece until its run ends. A reprint allows for a new setup at each machine whose run has ended.
 - A running job is forecast with today's losses, so one job's runs can put another short. An open run's spoilage so far is counted, but isn't assumed to continue at that rate. The running loss of the rest of the run is rounded up afresh.
-- Runs that are open, or that made no good piece, aren't learned from. Closing a job ends its open runs.
+- Runs that are open, or that made no good piece, aren't learned from. Closing a job ends its open runs, and reopening it undoes that. A run is as recent as its last pallet, whenever it's corrected or its job is closed.
 - Two runs give a running loss only if the longer has at least 500 more good pieces, and half as many again. If no two do, or the longer runs spoiled less, the starting loss is scaled to fit.
 - Of two middle runs, the fit takes the worse. So until a machine has three runs on a paper, one bad run does set its loss. A bad run that's learned from never raises the running loss above the share that a middling run spoiled in all.
 - Entries are corrected and never deleted, so a mistaken one is corrected to zero. A correction gets 409 if a later pallet has used what it takes away. A closed job takes corrections, but no new entries.
