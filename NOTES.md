@@ -10,7 +10,7 @@ None.
 4. A larger order never gets a smaller estimate.
 5. A running job is warned exactly when it no longer has enough. The warning names each section to reprint, and the fewest sheets that make it enough.
 6. A pallet is never lost or counted twice, even if operators report at once or retry.
-7. A bad run among ordinary ones never makes a machine's loss worse than the ordinary runs bear out.
+7. Each loss is limited by all that the fitted runs spoiled. At least half of them spoiled as many pieces as the setup loss. At least half spoiled as large a percentage of their good pieces, rounded up to four places, as the running loss. More than half spoiled no more than the two losses together allow. So where three or more runs are fitted, no one run takes either loss past what another bears out. Nothing keeps the split between the two: a bad run that's learned from can move the whole setup into the running loss, so that small orders run short and large ones get too much.
 8. Every loss, estimate and reprint uses the fit that the other runs give without the wreck, however bad it was. With no wreck, all of the latest 30 runs are fitted. README.md says what a wreck is.
 
 ## Other rules
@@ -24,7 +24,7 @@ None.
 - A running job is forecast with today's losses, so one job's runs can put another short. An open run's spoilage so far is counted, but isn't assumed to continue at that rate. The running loss of the rest of the run is rounded up afresh.
 - Runs that are open, or that made no good piece, aren't learned from. Closing a job ends its open runs, and reopening it undoes that. A run is as recent as its last pallet, whenever it's corrected or its job is closed.
 - Two runs give a running loss only if the longer has at least 500 more good pieces, and half as many again. If no two do, or the longer runs spoiled less, the starting loss is scaled to fit.
-- Of two middle runs, the fit takes the worse. So until a machine has three runs on a paper, one bad run does set its loss. A bad run that's learned from never raises the running loss above the share that a middling run spoiled in all.
+- Of two middle runs, the fit takes the worse. So until three of a machine's runs on a paper are fitted, one bad run does set its loss.
 - Entries are corrected and never deleted, so a mistaken one is corrected to zero. A correction gets 409 if a later pallet has used what it takes away. A closed job takes corrections, but no new entries.
 - A job's quantity and layout can't be changed. Close it and start another.
 - Papers and machines each have unique names. A job's sections have names that differ by more than case, and are referred to by their exact spelling.

@@ -180,3 +180,23 @@ proof fn weaker_test_counts_more(runs: [Run], strong: fn(Run) -> Bool, weak: fn(
 
   if not runs.is_empty() { weaker_test_counts_more(runs[..runs.size - 1], strong, weak) }
 }
+
+// Among three or more runs, no one of them takes either loss past what another bears out.
+pub proof fn one_bad_run_is_outvoted(runs: [Run], starting: Loss, bad: Size, found: Fit) {
+  require runs.size >= 3, bad < runs.size
+  require found == fit_all(runs, starting)
+
+  claim runs.without(bad).any(run => run.spoiled >= found.loss.setup)
+  claim runs.without(bad).any(run => share(run) >= found.loss.millionths())
+
+  one_of_two_is_left(runs, bad, run => run.spoiled >= found.loss.setup)
+  one_of_two_is_left(runs, bad, run => share(run) >= found.loss.millionths())
+}
+
+proof fn one_of_two_is_left(runs: [Run], removed: Size, passes: fn(Run) -> Bool) {
+  require removed < runs.size, runs.count(passes) >= 2
+
+  claim runs.without(removed).any(passes)
+
+  prove runs.without(removed).count(passes) >= 1
+}

@@ -44,6 +44,16 @@ test "a bad run that's learned from can't outdo the share that the ordinary runs
   expect fit_of([(1000, 120), (1000, 120), (50_000, 40_000)], no_loss) == (0, 12, :fitted)
 }
 
+test "a bad run that's learned from can move the whole setup into the running loss" {
+  // It scores exactly twice the others, or it's one of two that are as bad as each other.
+  expect fit_of([(1000, 120), (1000, 120), (2000, 280)]) == (0, 12, :fitted)
+  expect fit_of(List.filled(3, (1000, 120)) + List.filled(2, (50_000, 40_000))) == (0, 12, :fitted)
+}
+
+test "a wreck doesn't help to outvote a bad run" {
+  expect fit_of([(1000, 120), (1000, 240), (1000, 3000)]) == (200, 4, :scaled)
+}
+
 test "if the longer runs spoiled less, the starting loss is scaled" {
   expect fit_of([(5000, 200), (5000, 200), (500, 220)]) == (100, 2, :scaled)
 }
@@ -135,4 +145,23 @@ test "ordinary runs are all learned from, and a wreck of any size changes nothin
   for at in 0..=ordinary.size {
     expect fit(ordinary[..at] + [wreck] + ordinary[at..], starting.loss()) == before
   }
+}
+
+// Whether it spoiled `rate` of its good pieces, once that's rounded up to four places.
+fn Run.bears_out(self, rate: Percent) -> Bool {
+  i128(@spoiled) * 1_000_000 > (i128(rate.units) - 1) * @good
+}
+
+test "whatever one run did, neither loss goes past all that an ordinary run spoiled" (
+  starting: Starting,
+  first_two: [Ordinary; 2],
+  more: List<Ordinary>,
+  bad: Run,
+) {
+  ordinary = (more + first_two).map(run => starting.run(run))
+
+  // With no starting loss it's never a wreck, so it's learned from however bad it was.
+  found = fit(ordinary + [bad], each(starting.loss(), no_loss)).loss
+  expect ordinary.any(run => run.spoiled >= found.setup)
+  expect ordinary.any(run => run.bears_out(found.running_percent))
 }
