@@ -8,7 +8,7 @@ import server/verbs { Verbs }
 import ./book { Book, BookPlan, books_from, has_right_passes, is_least }
 import ./fit { Fit }
 import ./layout {
-  Layout, Pairing, Quantity, Step, allowed_sheets_can_be_counted, is_unstarted, max_amount,
+  Layout, Pairing, Quantity, Section, Step, allowed_sheets_can_be_counted, is_unstarted, max_amount,
 }
 import ./line { Plan }
 import ./losses { Losses }
@@ -68,10 +68,27 @@ data StepEstimate { machine_id: Int, good: Int, spoiled: Int, fit: Flat<Fit> }
 fn estimate(_: SignedIn<Text>, edit tx: Tx, order: Order) -> Estimate {
   layout = order.layout.value
   expected = losses.load(edit tx, layout.pairings())
-  plan = plan_order(layout, order.quantity, expected)
+  show_plan(layout, plan_order(layout, order.quantity, expected), expected)
+}
+
+fn show_plan(layout: Layout, plan: BookPlan, expected: Losses) -> Estimate {
+  claim shows_passes(result.binding, layout.binding_steps(), plan.binding)
+  claim result.sections.size == layout.sections.size and every at, section in layout.sections {
+    plan.sections.get(at) is some(planned) and shows_section(result.sections[at], section, planned)
+  }
+
+  // Each paper's sheets are those of its sections, and no sheet is left out or listed twice.
+  claim every paper in result.papers { paper.sheets == sheets_on(paper.paper_id, result.sections) }
+  claim result.papers.sum(paper => paper.sheets) == result.sections.sum(section => section.sheets)
 
   var sections = List<SectionEstimate>(), by_paper = Map<Int, Int>()
   for at, section in layout.sections {
+    invariant every paper_id: Int {
+      (by_paper.get(paper_id) else 0) == sheets_on(paper_id, sections)
+    }
+
+    invariant by_paper.values().sum() == sections.sum(shown => shown.sheets)
+
     sheets = plan.sections[at].supply
     steps = show_steps(section.steps, section.paper_id, plan.sections[at], expected)
     sections.push(SectionEstimate { name: section.name, paper_id: section.paper_id, sheets, steps })
@@ -95,4 +112,24 @@ fn show_steps(steps: [Step], paper_id: Int, plan: Plan, expected: Losses) -> Lis
     spoiled: plan.passes[at].spoiled,
     fit: Flat(expected.fit_of(Pairing { machine_id: steps[at].machine_id, paper_id })),
   })
+}
+
+spec fn shows_section(shown: SectionEstimate, section: Section, plan: Plan) -> Bool {
+  shown.name == section.name
+    and shown.paper_id == section.paper_id
+    and shown.sheets == plan.supply
+    and shows_passes(shown.steps, section.steps, plan)
+}
+
+spec fn shows_passes(shown: [StepEstimate], steps: [Step], plan: Plan) -> Bool {
+  shown.size == steps.size and every at, step in shown {
+    plan.passes.get(at) is some(pass)
+      and step.machine_id == steps[at].machine_id
+      and step.good == pass.good
+      and step.spoiled == pass.spoiled
+  }
+}
+
+spec fn sheets_on(paper_id: Int, sections: [SectionEstimate]) -> Int {
+  sections.sum(section => if section.paper_id == paper_id { section.sheets } else { 0 })
 }

@@ -72,6 +72,11 @@ pub fn Layout.find_section(self, name: Str) -> Size? {
 }
 
 pub fn Layout.binds_its_own_paper(self) -> Bool {
+  claim result
+    == if @binding is some(bound) {
+      any section in @sections { section.paper_id == bound.paper_id }
+    }
+
   binding = @binding else return true
   @sections.any(section => section.paper_id == binding.paper_id)
 }
