@@ -63,8 +63,6 @@ pub fn Book.plan(self, quantity: Count) -> BookPlan? {
   binding = @binding.plan(quantity) catch _ { return none }
   var sections = List<Plan>()
   for at, section in @sections {
-    invariant sections.size == at
-
     // Each section that's done has the fewest sheets that fill the order.
     invariant every done in 0..at {
       is_least(sections[done].supply, @sections[done], @binding, quantity)

@@ -197,6 +197,4 @@ proof fn one_of_two_is_left(runs: [Run], removed: Size, passes: fn(Run) -> Bool)
   require removed < runs.size, runs.count(passes) >= 2
 
   claim runs.without(removed).any(passes)
-
-  prove runs.without(removed).count(passes) >= 1
 }

@@ -62,8 +62,6 @@ pub fn outlook(job: Job, progress: Progress, losses: Losses) -> Outlook {
   // The books that are done are among those that each section is enough for.
   prove every section in remaining.sections {
     finished <= books_from(section, remaining.binding, 0)
-  } by {
-    cases progress.floor.binding.stations.is_empty()
   }
 
   shortages = remaining.shortages(job.quantity).map(shortage => Shortage {
