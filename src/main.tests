@@ -245,6 +245,24 @@ test "a job that falls short is told what to reprint, and that finishes it" {
   })
 }
 
+test "a job shows where each section's pieces are" {
+  with_shop(() => {
+    job = start_job(1000, booklet)
+    _ = report(job, cover_press, 200, 100, ends_run: true)
+    _ = report(job, text_press, 900, 100)
+    _ = report(job, folder, 701, 20)
+    _ = report(job, binder, 90, 10)
+
+    shown = admin().get("/jobs/{job}")
+    expect shown.json_at("sections.0")
+      == `{"name":"cover","per_book":1,"sheets":300,"ready":700,"steps":[{"step":1,`
+        + `"machine_id":1,"paper_id":1,"cut_into":4,"waiting":0,"good":200,"spoiled":100}]}`
+    expect shown.int_at("sections.1.per_book") == 2 and shown.int_at("sections.1.ready") == 501
+    expect shown.json_at("binding.0")
+      == `{"step":4,"machine_id":3,"paper_id":2,"cut_into":1,"waiting":250,"good":90,"spoiled":10}`
+  })
+}
+
 test "an entry that doesn't fit the job is refused, and leaves nothing behind" {
   with_shop(() => {
     job = start_job(1000, booklet)
@@ -322,6 +340,22 @@ test "a machine's losses are learned for each paper, from runs that have ended" 
     expect reply.text_at("sections.0.steps.0.basis") == "fitted"
     expect admin().get("/machines/1/losses/9").status() == 404
     expect admin().get("/machines/9/losses/1").status() == 404
+  })
+}
+
+test "each step of an estimate has the runs of its own machine and paper" {
+  with_shop(() => {
+    bound_as_board = booklet.replace(`"binding": {"paper_id": 2`, `"binding": {"paper_id": 1`)
+    job = start_job(4000, bound_as_board)
+    _ = report(job, cover_press, 1000, 60, ends_run: true)
+    _ = report(job, text_press, 5000, 300, ends_run: true)
+    _ = report(job, folder, 4000, 60)
+    _ = report(job, binder, 1000, 40, ends_run: true)
+
+    reply = estimate(1000, bound_as_board)
+    steps = ["sections.0.steps.0", "sections.1.steps.0", "sections.1.steps.1", "binding.0"]
+    expect steps.map(step => (reply.int_at("{step}.loss.setup"), reply.int_at("{step}.runs")))
+      == [(50, 1), (150, 1), (20, 0), (20, 1)]
   })
 }
 
