@@ -76,11 +76,32 @@ Counts can't always tell a wreck from a real change, so the rule has limits:
 - A bad run that's learned from can still skew the loss. If it's one of few long runs, it can raise the running loss and wipe out the setup, so that small orders run short.
 
 ## What's proved
-- Given each machine's loss and where the pieces are, an estimate or a reprint is the fewest sheets that fill the order. Spoilage is rounded up, by less than one piece.
+**Estimates,** from an order to the figures in its reply, given the loss of each machine on each paper:
+- Each section gets the fewest sheets that fill the order, and each paper's sheets are the total of its sections'.
+- Each step makes the fewest good pieces that supply the next. Its spoilage is rounded up, by less than one piece.
 - With the same losses, a larger order never gets a smaller estimate for any section.
-- The expected number of books is what the scarcest section is enough for. A section is named in a shortage exactly when it isn't enough for the order.
-- No machine has used more than reached it through the cuts before it, and every gathered set had its full share of every section.
-- Given a machine's latest runs and its starting loss, the fit is exactly the one that the other runs give without the wreck, however bad that was. With no wreck, every run is fitted.
-- A fitted loss allows for all that most of the fitted runs spoiled. At least half of those runs spoiled as many pieces as its setup loss, and at least half spoiled as large a share as its running loss.
+- The planner refuses an order exactly when its binding names a paper that no section has, or 100,000,000 sheets aren't enough for a section.
 
-The rest is only tested. That includes turning an order and its entries into the planner's input (which setups are still to come, for one), finding a machine's latest runs and passing their fit to the planner, how close a fit is, that an order is refused only when it should be, the JSON and the SQL, roles, retries, and operators who report at once. That totals don't overflow follows from the limits in NOTES.md, and is checked at run time.
+**Jobs,** from the entries that were read from the database, and given the same losses:
+- Each entry is replayed once, in the order that it was read. A machine's counts are the totals of its pallets, and a section's sheets are those that it was issued and didn't return.
+- A pallet is counted exactly when that many pieces are waiting at its step. So no machine has used more than reached it through the cuts before it, and every gathered set had its full share of every section.
+- The finished books are those that came off the binding, or without one, the whole sets that the scarcest section allows.
+- A run's counts are those of a step's pallets, up to one that ends it or to the job's closing. No pallet is in two runs, or in none.
+- A forecast counts each waiting piece once, where it is. It allows each step the loss of its own machine and paper, less the setup that its open run has been through.
+- The expected number of books is what the scarcest section is enough for, and is never less than the number finished. A running job is `short` exactly when it's expected to miss its quantity, and `complete` exactly when that many are finished.
+- A section of a running job is named in a shortage exactly when it isn't enough for the order. The shortage has the books that it's enough for, and the fewest sheets that make it enough. Those are null only if that reprint is too large to count.
+- Each route that records or corrects an entry locks the job first, and doesn't succeed without replaying it and storing its runs. Closing and reopening store them too. Runs are only stored under the job's lock, and from its latest replay. These proofs are of which functions are called, and not of what their SQL does.
+
+**Losses,** given a machine's latest runs and its starting loss:
+- The fit is exactly the one that the other runs give without the wreck, however bad that was. With no wreck, every run is fitted.
+- A fitted loss allows for all that most of the fitted runs spoiled. At least half of those runs spoiled as many pieces as its setup loss, and at least half spoiled as large a share as its running loss, rounded up to four places.
+- So among three or more fitted runs, no one of them takes either loss past what another bears out. Nothing is proved about how spoilage is split between the two losses, and a bad run can skew that, as "Wrecks" says.
+
+The proofs cover the calls that return. That totals don't overflow follows from the limits in NOTES.md, and is checked at run time.
+
+## What's only tested
+- The SQL: saving entries, reading them in order, the lock, and that the stored runs agree with the entries. Drawn sequences of pallets, paper, corrections, closing and reopening are compared with the model in src/model.tests.
+- Finding a machine's latest 30 runs on a paper, passing their fit to the planner, and how close a fit is.
+- That a new job is issued the paper of its estimate, the steps and sections that `GET /jobs/:id` shows, and the loss that's shown beside each step of an estimate.
+- Refusing a malformed order, an unknown machine, paper, step or section, and an entry for a closed or full job.
+- The JSON, roles, retries, and operators who act at once.
