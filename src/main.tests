@@ -440,6 +440,20 @@ test "correcting a pallet mends the warning and what was learned" {
   })
 }
 
+test "a pallet that's corrected to nothing doesn't make an old run recent" {
+  set_time_limit(120s)
+  with_shop(() => {
+    job = start_job(2000, flyer)
+    _ = report(job, 1, 1000, 200)
+    for _ in 0..30 { print_flyers(500, 110) }
+
+    mistaken = report(job, 1, 500, 110).int_at("entry_id")
+    expect admin().put("/jobs/{job}/pallets/{mistaken}", pallet_json(1, 0, 0)).status() == 200
+    expect admin().post("/jobs/{job}/close", "").status() == 204
+    expect loss_of(1, 1) == "100, 2.0000, scaled, 30"
+  })
+}
+
 test "a correction can't take away what a later step has used" {
   with_shop(() => {
     job = start_job(1000, booklet)  // Its paper is entries 1 and 2.
