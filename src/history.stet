@@ -6,6 +6,13 @@ data Counted { id: Int, pallet: Pallet }
 
 pub type Event = entry(id: Int, entry: Entry) | closing
 
+spec fn is_nothing(entry: Entry) -> Bool {
+  match entry {
+    :paper(_, sheets) => sheets == 0
+    :pallet(pallet) => pallet.good == 0 and pallet.spoiled == 0 and not pallet.ends_run
+  }
+}
+
 spec fn pallets_at(history: [Event], stop: Int) -> [Counted] {
   last = history.last() else return []
   earlier = pallets_at(history[..history.size - 1], stop)

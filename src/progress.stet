@@ -80,6 +80,11 @@ pub fn Progress.apply(edit self, id: Int, entry: Entry) {
     @ended_runs == old @ended_runs
   }
 
+  // A mistake that's corrected to nothing is as good as deleted.
+  claim if is_nothing(entry) {
+    succeeds and @floor == old @floor and identical(@open_runs, old @open_runs)
+  }
+
   match entry {
     :paper(section, sheets) => {
       @floor.issue_paper(section, sheets)
