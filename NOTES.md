@@ -25,7 +25,7 @@ None.
 - Runs that are open, or that made no good piece, aren't learned from. Closing a job ends its open runs, and reopening it undoes that. A run is as recent as its last pallet, whenever it's corrected or its job is closed.
 - Two runs give a running loss only if the longer has at least 500 more good pieces, and half as many again. If no two do, or the longer runs spoiled less, the starting loss is scaled to fit.
 - Of two middle runs, the fit takes the worse. So until three of a machine's runs on a paper are fitted, one bad run does set its loss.
-- Entries are corrected and never deleted, so a mistaken one is corrected to zero. A correction gets 409 if a later pallet has used what it takes away. A closed job takes corrections, but no new entries.
+- Entries are corrected and never deleted, so a mistaken one is corrected to zero. It then counts for nothing, even in how recent a run is, unless it still has `ends_run`. A correction gets 409 if a later pallet has used what it takes away. A closed job takes corrections, but no new entries.
 - A job's quantity and layout can't be changed. Close it and start another.
 - Papers and machines each have unique names. A job's sections have names that differ by more than case, and are referred to by their exact spelling.
 - An order has up to 100 sections. A section or the binding has up to 10 steps, which together cut a piece into at most 1,000. `per_book` is at most 1,000, and a job has at most 20,000 entries.

@@ -86,7 +86,8 @@ Counts can't always tell a wreck from a real change, so the rule has limits:
 - Each entry is replayed once, in the order that it was read. A machine's counts are the totals of its pallets, and a section's sheets are those that it was issued and didn't return.
 - A pallet is counted exactly when that many pieces are waiting at its step. So no machine has used more than reached it through the cuts before it, and every gathered set had its full share of every section.
 - The finished books are those that came off the binding, or without one, the whole sets that the scarcest section allows.
-- A run's counts are those of a step's pallets, up to one that ends it or to the job's closing. No pallet is in two runs, or in none.
+- A run's counts are those of a step's pallets, up to one that ends it or to the job's closing. No piece is in two runs, or in none.
+- An entry of zero that doesn't end a run changes neither the job's counts nor its runs.
 - A forecast counts each waiting piece once, where it is. It allows each step the loss of its own machine and paper, less the setup that its open run has been through.
 - The expected number of books is what the scarcest section is enough for, and is never less than the number finished. A running job is `short` exactly when it's expected to miss its quantity, and `complete` exactly when that many are finished.
 - A section of a running job is named in a shortage exactly when it isn't enough for the order. The shortage has the books that it's enough for, and the fewest sheets that make it enough. Those are null only if that reprint is too large to count.

@@ -54,6 +54,7 @@ spec fn open_pallets(history: [Event], stop: Int) -> [Counted] {
   last = history.last() else return []
   earlier = open_pallets(history[..history.size - 1], stop)
   match last {
+    :entry(_, entry) if is_nothing(entry) => earlier
     :entry(_, :pallet(pallet)) if pallet.stop == stop and pallet.ends_run => []
     :entry(id, :pallet(pallet)) if pallet.stop == stop => earlier + [Counted { id, pallet }]
     :entry(_, _) => earlier

@@ -73,6 +73,7 @@ pub fn Job.issue(edit self, section: Size, sheets: Int) {
 
 // Returns false, and moves nothing, if that many aren't waiting.
 pub fn Job.report(edit self, id: Int, step: Size, good: Int, spoiled: Int, ends_run: Bool) -> Bool {
+  if good + spoiled == 0 and not ends_run { return true }  // It never was.
   if good + spoiled > @waiting(step) { return false }
   @move_pieces(step, good, spoiled)
 

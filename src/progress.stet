@@ -99,6 +99,9 @@ fn Progress.count(edit self, id: Int, pallet: Pallet) {
   @floor.count(place, pallet.good, pallet.spoiled)
   @history = proof_only(@history + [:entry(id, :pallet(pallet))])
 
+  // This is a mistake that was corrected to nothing, so it isn't part of a run.
+  if pallet.good == 0 and pallet.spoiled == 0 and not pallet.ends_run { return }
+
   edit run = @open_runs.get_or_insert(pallet.stop, Run {
     stop: pallet.stop,
     good: 0,
