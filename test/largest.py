@@ -43,6 +43,10 @@ def wait_until_up(port):
     raise SystemExit("the server didn't start")
 
 
+def run_sql(statements):
+    subprocess.run(["psql", "-q", os.environ["DATABASE_URL"], "-c", statements], check=True)
+
+
 def add_machine(name, setup, percent):
     loss = {"setup": setup, "running_percent": percent}
     return ok("POST", "/machines", {"name": name, "starting_loss": loss})["id"]
@@ -88,7 +92,7 @@ def test_largest_job():
         from generate_series(0, 99) section, generate_series(2, 10) step, generate_series(1, 22) run
         order by section, step, run limit 19798
     """
-    subprocess.run(["psql", "-q", os.environ["DATABASE_URL"], "-c", fill], check=True)
+    run_sql(fill)
 
     path = f"/jobs/{job['id']}"
     last = ok("POST", f"{path}/paper", {"section": sections[0]["name"], "sheets": 1})["entry_id"]
@@ -105,10 +109,18 @@ def test_largest_job():
     assert ok("GET", path)["status"] == "enough"
     assert len(ok("GET", f"{path}/entries")["items"]) == 100
 
-    # This fills a page of the list.
+    # This fills a page of the list with jobs that have all the entries they may.
     for _ in range(19):
-        ok("POST", "/jobs", {"name": "as large", **order})
-    assert len(ok("GET", "/jobs")["items"]) == 20
+        other = ok("POST", "/jobs", {"name": "as large", **order})["id"]
+        run_sql(f"""
+            insert into entry (job_id, section, sheets, recorded_by)
+            select {other}, '{sections[99]["name"]}', 1, 1 from generate_series(1, 19900)
+        """)
+
+    page = ok("GET", "/jobs")
+    assert len(page["items"]) == 20
+    with ThreadPoolExecutor(16) as pool:
+        assert list(pool.map(lambda _: ok("GET", "/jobs"), range(16))) == [page] * 16
 
 
 def test_most_cuts_and_worst_losses():
