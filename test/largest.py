@@ -56,6 +56,16 @@ def add_paper(name):
     return ok("POST", "/papers", {"name": name})["id"]
 
 
+def assert_same_in_a_crowd(crowd):
+    """Takes (callers, method, path, body). Each gets the reply that a lone caller does."""
+    expected = []
+    for callers, *request in crowd:
+        expected += [(request, ok(*request))] * callers
+
+    with ThreadPoolExecutor(len(expected)) as pool:
+        assert all(pool.map(lambda pair: ok(*pair[0]) == pair[1], expected))
+
+
 def test_largest_job():
     machines = [add_machine(f"machine {n}", 100, 1) for n in range(10)]
     steps = [{"machine_id": machine, "cut_into": 1} for machine in machines]
@@ -117,10 +127,16 @@ def test_largest_job():
             select {other}, '{sections[99]["name"]}', 1, 1 from generate_series(1, 19900)
         """)
 
-    page = ok("GET", "/jobs")
-    assert len(page["items"]) == 20
-    with ThreadPoolExecutor(16) as pool:
-        assert list(pool.map(lambda _: ok("GET", "/jobs"), range(16))) == [page] * 16
+    assert len(ok("GET", "/jobs")["items"]) == 20
+    assert_same_in_a_crowd(
+        [
+            (16, "GET", "/jobs"),
+            (4, "GET", path),
+            (4, "POST", "/estimates", order),
+            (4, "PUT", f"{path}/paper/{last}", {"section": sections[0]["name"], "sheets": 2}),
+            (4, "POST", f"{path}/reopen"),
+        ]
+    )
 
 
 def test_most_cuts_and_worst_losses():
