@@ -52,7 +52,8 @@ fn main() {
     fail config.invalid("ADMIN_TOKEN", "it's under 16 bytes, so it could be guessed")
   }
 
-  http_config = http.Config { max_body: 256 << 10, staff_role: Int(Role.estimator) }
+  // Replaying a page of the largest jobs takes about a second, which is over the default for `cpu`.
+  http_config = http.Config { max_body: 256 << 10, cpu: 5s, staff_role: Int(Role.estimator) }
 
   // Check the settings first, since a migration can't be undone.
   http_config.validate(host)
