@@ -83,7 +83,9 @@ test "estimators add machines, and change their starting losses" {
     expect admin().post("/machines", machine_json("Binder", 0, "100.1")).status() == 400
 
     expect admin().put("/machines/1", machine_json("Press", 80, "0.125")).status() == 200
-    expect admin().put("/machines/1", machine_json("Folder", 0, "0")).status() == 409
+    taken = admin().put("/machines/1", machine_json("Folder", 0, "0"))
+    expect taken.status() == 409
+    expect taken.body == admin().post("/machines", machine_json("Folder", 0, "0")).body
     expect admin().put("/machines/9", machine_json("Binder", 0, "0")).status() == 404
 
     ann = add_operator("ann")
