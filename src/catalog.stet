@@ -53,17 +53,25 @@ fn add_machine(estimator: Estimator, edit tx: Tx, new: NewMachine) -> Created<Ma
     values ({new.name}, {new.starting_loss.setup}, {new.starting_loss.running_percent})
     on conflict (name) do nothing returning *
     """)
-  Created(added else fail error.conflict("A machine has that name already.", code: "name_taken"))
+  Created(added else fail machine_name_taken())
+}
+
+fn machine_name_taken() -> error.Error {
+  error.conflict("A machine has that name already.", code: "name_taken")
 }
 
 // If another machine has the name, the unique key refuses it with a 409.
 fn change_machine(estimator: Estimator, edit tx: Tx, id: Int, new: NewMachine) -> Machine {
-  error.found(tx.execute_one<Machine>("""
+  changed = tx.execute_one<Machine>("""
     update {access.machines_to_edit(estimator)}
     set name = {new.name}, setup = {new.starting_loss.setup},
       running_percent = {new.starting_loss.running_percent}
     where id = {id} returning *
-    """))
+    """) catch error.Error { status: 409, .. } {
+    fail machine_name_taken()
+  }
+
+  error.found(changed)
 }
 
 fn show_loss(_: SignedIn<Text>, edit tx: Tx, machine_id: Int, paper_id: Int) -> Fit {
