@@ -66,6 +66,20 @@ data SectionEstimate { name: Text, paper_id: Int, sheets: Int, steps: List<StepE
 data StepEstimate { machine_id: Int, good: Int, spoiled: Int, fit: Flat<Fit> }
 
 fn estimate(_: SignedIn<Text>, edit tx: Tx, order: Order) -> Estimate {
+  // The reply shows the plan for this very order, with the losses that were just read.
+  claim before plan_order(planned, quantity, used) {
+    planned == order.layout.value
+      and quantity == order.quantity
+      and last losses.load returned loaded
+      and identical(loaded, used)
+  }
+
+  claim before show_plan(shown, plan, _) {
+    shown == order.layout.value and last plan_order returned planned and planned == plan
+  }
+
+  claim if succeeds { last show_plan returned shown and shown == result }
+
   layout = order.layout.value
   expected = losses.load(edit tx, layout.pairings())
   show_plan(layout, plan_order(layout, order.quantity, expected), expected)
@@ -80,6 +94,9 @@ fn show_plan(layout: Layout, plan: BookPlan, expected: Losses) -> Estimate {
   // Each paper's sheets are those of its sections, and no sheet is left out or listed twice.
   claim every paper in result.papers { paper.sheets == sheets_on(paper.paper_id, result.sections) }
   claim result.papers.sum(paper => paper.sheets) == result.sections.sum(section => section.sheets)
+  claim every at, paper in result.papers {
+    every earlier in 0..at { result.papers[earlier].paper_id != paper.paper_id }
+  }
 
   var sections = List<SectionEstimate>(), by_paper = Map<Int, Int>()
   for at, section in layout.sections {
