@@ -8,3 +8,7 @@ limits src/main.stet
   // One file says which rows a statement can reach. Plain SQL can reach any (stet doc POSTGRES).
   only src/access may use server/tables
   nobody may use db.unchecked
+
+  // The claims in src/main.stet are about these modules' functions, so there's no way around them.
+  only src/job_store may use src/access.entries
+  only src/losses may use src/access.runs

@@ -31,7 +31,7 @@ fn add_pallet(caller: SignedIn<Text>, edit tx: Tx, id: Int, pallet: Pallet) -> C
   }
 
   claim if succeeds {
-    after job_store.add_pallet returned _ { settle returned _ }
+    after job_store.add_pallet(_, changed, _, _) returned _ { settle(job: changed) returned _ }
   }
 
   job = lock_to_add(edit tx, id)
@@ -46,7 +46,7 @@ fn add_paper(caller: SignedIn<Text>, edit tx: Tx, id: Int, paper: Paper) -> Crea
   }
 
   claim if succeeds {
-    after job_store.add_paper returned _ { settle returned _ }
+    after job_store.add_paper(_, changed, _, _) returned _ { settle(job: changed) returned _ }
   }
 
   job = lock_to_add(edit tx, id)
@@ -67,7 +67,9 @@ fn correct_pallet(
   }
 
   claim if succeeds {
-    after job_store.correct_pallet returned _ { settle returned _ }
+    after job_store.correct_pallet(_, changed, _, _, _) returned _ {
+      settle(job: changed) returned _
+    }
   }
 
   job = job_store.lock(edit tx, id)
@@ -88,7 +90,9 @@ fn correct_paper(
   }
 
   claim if succeeds {
-    after job_store.correct_paper returned _ { settle returned _ }
+    after job_store.correct_paper(_, changed, _, _, _) returned _ {
+      settle(job: changed) returned _
+    }
   }
 
   job = job_store.lock(edit tx, id)
@@ -136,6 +140,9 @@ fn check_paper(job: Job, paper: Paper) {
 // Follows each change to a job's entries, and rolls it back if they no longer add up.
 fn settle(edit tx: Tx, job: Job, entry_id: Int) -> Recorded {
   claim if succeeds { job_store.replay returned _ and losses.learn returned _ }
+
+  // The reply's warning allows for what this entry has taught.
+  claim before losses.load(_, _) { losses.learn returned _ }
 
   progress = job_store.replay(edit tx, job) catch Overdrawn(e) {
     fail error.conflict(

@@ -139,6 +139,8 @@ fn replay_rows(job: Job, rows: [EntryRow]) -> Progress {
       and if job.is_closed { result.history[rows.size] is :closing }
   }
 
+  claim if fails { Progress.apply failed _ }
+
   var replayed = Progress.new(job.layout.value)
   for at, stored in rows {
     invariant replayed.layout == job.layout.value and replayed.history.size == at

@@ -29,7 +29,9 @@ pub data Outlook is Json {
 pub Outlook is row_ids.Searchable { skip shortages }
 
 pub fn outlook(job: Job, progress: Progress, losses: Losses) -> Outlook {
+  claim result.id == job.id and result.name == job.name and result.quantity == job.quantity
   claim result.finished == progress.floor.finished()
+  claim if job.is_closed { result.expected == result.finished }
   claim (result.status is :closed) == job.is_closed
   claim (result.status is :short) == not result.shortages.is_empty()
   claim if not job.is_closed {
@@ -136,6 +138,8 @@ data StepView {
 }
 
 pub fn in_full(job: Job, progress: Progress, losses: Losses) -> JobView {
+  claim last outlook returned shown and shown == result.outlook.value
+
   sections = job.layout.value.sections
   JobView {
     outlook: Flat(outlook(job, progress, losses)),

@@ -15,6 +15,7 @@ import ./database
 import ./entries
 import ./estimates
 import ./job_store
+import ./job_views
 import ./jobs
 import ./losses
 
@@ -25,12 +26,22 @@ claim never uses job_store.add_paper except [entries.add_paper, jobs.start_job]
 claim never uses job_store.correct_pallet except [entries.correct_pallet]
 claim never uses job_store.correct_paper except [entries.correct_paper]
 
-// A job's runs are only stored under its lock, and from the latest replay of that job.
+// A job's runs are only stored under its lock, and from its latest replay since that was taken.
 claim before losses.learn(_, job_id, progress) inside db.change {
   (any job_store.lock(_, _) returned locked { locked.id.value == job_id })
+    and (after job_store.lock returned _ { job_store.replay returned _ })
     and last job_store.replay(_, job) returned replayed
     and job.id.value == job_id
     and identical(replayed, progress)
+}
+
+// Each route forecasts a job from its own latest replay, and the losses that were read last.
+claim before job_views.outlook(job, progress, expected) inside db.change, db.snapshot {
+  last job_store.replay(_, replayed_job) returned replayed
+    and replayed_job == job
+    and identical(replayed, progress)
+    and last losses.load returned loaded
+    and identical(loaded, expected)
 }
 
 fn add_routes(edit router: http.Router<Text>) {
