@@ -247,6 +247,19 @@ test "a job that falls short is told what to reprint, and that finishes it" {
   })
 }
 
+test "a run that spoils just what's expected isn't warned partway through" {
+  with_shop(() => {
+    job = start_job(1000, booklet)
+    _ = report(job, cover_press, 255, 106, ends_run: true)
+    _ = report(job, text_press, 2081, 142, ends_run: true)
+    _ = report(job, folder, 2040, 41, ends_run: true)
+
+    expect estimate(550, booklet).int_at("binding.0.spoiled") == 16
+    expect report(job, binder, 550, 16).json_at("job.shortages") == "[]"
+    expect report(job, binder, 450, 4).text_at("job.status") == "complete"
+  })
+}
+
 test "a job shows where each section's pieces are" {
   with_shop(() => {
     job = start_job(1000, booklet)
