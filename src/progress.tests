@@ -261,11 +261,12 @@ test "a job agrees with piles that are moved by hand" (
   }) == piles.ended_runs.sorted_by(run => run.last_entry)
 }
 
-// This has no rule for setups. One that was allowed for twice would show as a warning.
+// This has no rule for what's left of a run. A setup that was allowed for twice would show as a
+// warning, and so would a loss that was rounded up twice.
 test "a job that goes as it was estimated is never warned, wherever its pallets end" (
   shop: Shop,
   quantity: SmallOrder,
-  splits: [(Quarters, Quarters); 12],
+  splits: [(Quarters, Quarters, Bool); 12],
 ) {
   plan = shop.estimate(quantity)
   var progress = Progress.new(shop.layout())
@@ -275,7 +276,9 @@ test "a job that goes as it was estimated is never warned, wherever its pallets 
     expected = shop.loss_of(progress.stops[stop].pairing)
     setting_up = expected.setup * splits[stop].0 / 4
     good = pass.good * splits[stop].1 / 4
-    spoiled = expected.setup + good * expected.millionths() / whole
+    running = good * expected.millionths()
+    rounds_up = splits[stop].2
+    spoiled = expected.setup + if rounds_up { running.ceil_div(whole) } else { running / whole }
     pallets = [
       Pallet { stop, good: 0, spoiled: setting_up, ends_run: false },
       Pallet { stop, good, spoiled: spoiled - setting_up, ends_run: false },
