@@ -21,7 +21,7 @@ None.
 - A pallet with more than is waiting at its step gets 409. So record pallets in the order that they moved, and issue more paper before a press goes over its sheets.
 - When a section's first step ends its run, its blank sheets go back to stock, so that they can't hide a reprint. Pieces at later steps stay in the job.
 - A machine stays set up from its first good piece until its run ends. A reprint allows for a new setup at each machine whose run has ended.
-- A running job is forecast with today's losses, so one job's runs can put another short. An open run's spoilage so far is counted, but isn't assumed to continue at that rate. The running loss of the rest of the run is rounded up afresh.
+- A running job is forecast with today's losses, so one job's runs can put another short. An open run's spoilage so far is counted, but isn't assumed to continue at that rate. If it's just what's expected, the run's loss is rounded up once, as a whole. Otherwise the running loss of the rest is rounded up afresh.
 - Runs that are open, or that made no good piece, aren't learned from. Closing a job ends its open runs, and reopening it undoes that. A run is as recent as its last pallet, whenever it's corrected or its job is closed.
 - Two runs give a running loss only if the longer has at least 500 more good pieces, and half as many again. If no two do, or the longer runs spoiled less, the starting loss is scaled to fit.
 - Of two middle runs, the fit takes the worse. So until three of a machine's runs on a paper are fitted, one bad run does set its loss.

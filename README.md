@@ -88,7 +88,7 @@ Counts can't always tell a wreck from a real change, so the rule has limits:
 - The finished books are those that came off the binding, or without one, the whole sets that the scarcest section allows.
 - A run's counts are those of a step's pallets, up to one that ends it or to the job's closing. No piece is in two runs, or in none.
 - An entry of zero that doesn't end a run changes neither the job's counts nor its runs.
-- A forecast counts each waiting piece once, where it is. It allows each step the loss of its own machine and paper, less the setup that its open run has been through.
+- A forecast counts each waiting piece once, where it is. It allows each step the loss of its own machine and paper, less the setup that its open run has been through. A run that has spoiled just what's expected so far is rounded up once, and not again for what's left of it.
 - The expected number of books is what the scarcest section is enough for, and is never less than the number finished. A running job is `short` exactly when it's expected to miss its quantity, and `complete` exactly when that many are finished.
 - A section of a running job is named in a shortage exactly when it isn't enough for the order. The shortage has the books that it's enough for, and the fewest sheets that make it enough. Those are null only if that reprint is too large to count.
 - Each route that records or corrects an entry locks the job first, and doesn't succeed without replaying it and storing its runs. Closing and reopening store them too. Runs are only stored under the job's lock, and from its latest replay. These proofs are of which functions are called, and not of what their SQL does.

@@ -105,6 +105,7 @@ spec fn is_empty_line(
     made.stages[at].loss == loss_of(Pairing { machine_id: step.machine_id, paper_id })
       and made.stages[at].cut_into == step.cut_into
       and made.stages[at].waiting == 0
+      and made.stages[at].prepaid == 0
   }
 }
 

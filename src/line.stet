@@ -1,11 +1,12 @@
 // A line of machines, each of which feeds the next. Works forward to what a supply will come to,
 // and backward to the supply that an output needs.
-import ./loss { Count, Loss, whole }
+import ./loss { Count, Fraction, Loss, whole }
 
 pub type Pieces = Int where 1 <= it <= 1000
 
-// One machine. Each good piece that it makes is cut into `cut_into`.
-pub data Stage { loss: Loss, cut_into: Pieces, waiting: Count = 0 }
+// One machine. Each good piece that it makes is cut into `cut_into`. `prepaid` is how much of the
+// running loss to come its open run has spoiled already.
+pub data Stage { loss: Loss, cut_into: Pieces, waiting: Count = 0, prepaid: Fraction = 0 }
 
 // `ready` pieces have been through every stage already.
 pub data Line { stages: List<Stage>, ready: Count = 0 }
@@ -25,7 +26,7 @@ spec fn stage_output(stage: Stage, arriving: Int) -> Int {
   claim result >= 0
 
   running = max(arriving + stage.waiting - stage.loss.setup, 0)
-  running * whole / (whole + stage.loss.millionths()) * stage.cut_into
+  (running * whole + stage.prepaid) / (whole + stage.loss.millionths()) * stage.cut_into
 }
 
 spec fn stages_output(stages: [Stage], supply: Int) -> Int {
@@ -56,7 +57,9 @@ spec fn is_pass_for(pass: Pass, stage: Stage, wanted: Int) -> Bool {
 
   running = pass.spoiled - stage.loss.setup
   (pass.good - 1) * stage.cut_into < wanted <= pass.good * stage.cut_into
-    and (running - 1) * whole < pass.good * stage.loss.millionths() <= running * whole
+    and (running - 1) * whole
+      < pass.good * stage.loss.millionths() - stage.prepaid
+      <= running * whole
 }
 
 // How many more pieces have to reach the stage at `at`. Past the last stage, that's `wanted`.
@@ -83,7 +86,7 @@ pub fn Line.output(self, supply: Count) -> Count {
 
   var pieces: Count = supply
   for stage in @stages {
-    pieces = stage.loss.good(pieces + stage.waiting) * stage.cut_into
+    pieces = stage.loss.good(pieces + stage.waiting, stage.prepaid) * stage.cut_into
   }
 
   @ready + pieces
@@ -114,7 +117,7 @@ fn Stage.plan(self, wanted: Count) -> (Pass, Count) {
   if wanted == 0 { return (Pass { good: 0, spoiled: 0 }, 0) }
 
   good = wanted.ceil_div(@cut_into)
-  spoiled = @loss.spoiled(good) else fail TooMany {}
+  spoiled = @loss.spoiled(good, @prepaid) else fail TooMany {}
   fed = good.checked_add(spoiled) else fail TooMany {}
   (Pass { good, spoiled }, max(fed - @waiting, 0))
 }

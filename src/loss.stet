@@ -15,24 +15,57 @@ pub data Loss is Json, Row { setup: Count, running_percent: Rate }
 
 pub fn Loss.millionths(self) -> Count { @running_percent.units }
 
-// Returns what's spoiled in making `good` pieces, or none if that's too many to count.
-pub fn Loss.spoiled(self, good: Count) -> Count? {
+// Part of one piece, in millionths.
+pub type Fraction = Int where 0 <= it < whole
+
+// Returns what's spoiled in making `good` pieces, or none if that's too many to count. `prepaid` is
+// how much of that the run has spoiled already.
+pub fn Loss.spoiled(self, good: Count, prepaid: Fraction = 0) -> Count? {
+  spec exact = good * @millionths() - prepaid
+
   // It's rounded up, and by less than one piece.
   claim if result is some(spoiled) {
-    (spoiled - @setup - 1) * whole < good * @millionths() <= (spoiled - @setup) * whole
+    (spoiled - @setup - 1) * whole < exact <= (spoiled - @setup) * whole
   }
 
-  claim (result is none) == (good * @millionths() > (Int.max_value() - @setup) * whole)
+  claim (result is none) == (exact > (Int.max_value() - @setup) * whole)
 
-  running = try good.mul_div(@millionths(), whole, :ceiling)
+  running = try Int.of((i128(good) * @millionths() - prepaid + whole - 1) / whole)
   running.checked_add(@setup)
 }
 
 // Returns how many good pieces come of `fed`.
-pub fn Loss.good(self, fed: Count) -> Count {
-  claim result == max(fed - @setup, 0) * whole / (whole + @millionths())
+pub fn Loss.good(self, fed: Count, prepaid: Fraction = 0) -> Count {
+  claim result == (max(fed - @setup, 0) * whole + prepaid) / (whole + @millionths())
 
-  Int(i128(max(fed - @setup, 0)) * whole / (i128(whole) + @millionths()))
+  Int((i128(max(fed - @setup, 0)) * whole + prepaid) / (i128(whole) + @millionths()))
+}
+
+// Pieces are spoiled whole, so a run that has spoiled just what's expected has paid part of a piece
+// toward the rest. Any other run gets no credit, so that the rest of it is rounded up afresh.
+pub fn Loss.prepaid(self, good: Count, spoiled: Count) -> Fraction {
+  claim result == @rounded_up_by(good, spoiled)
+
+  over = i128(spoiled - @setup) * whole - i128(good) * @millionths()
+  if 0 <= over < whole { Int(over) } else { 0 }
+}
+
+// How much a run's loss was rounded up by, or zero if it didn't spoil just what's expected.
+pub spec fn Loss.rounded_up_by(self, good: Int, spoiled: Int) -> Int {
+  opaque
+
+  exact = @setup * whole + good * @millionths()
+  if spoiled == exact.ceil_div(whole) { spoiled * whole - exact } else { 0 }
+}
+
+// Counting a pallet of a run that's going as expected changes nothing in what the run will spoil.
+pub proof fn a_run_is_rounded_up_once(loss: Loss, good: Count, spoiled: Count, more: Count) {
+  require loss.spoiled(good) == spoiled, good + more <= Int.max_value()
+
+  claim if loss.spoiled(good + more) is some(in_all) {
+    Loss { ..loss, setup: 0 }.spoiled(more, loss.prepaid(good, spoiled)) is some(rest)
+      and spoiled + rest == in_all
+  }
 }
 
 expect Loss { setup: 100, running_percent: 2.5 }.spoiled(1000) == 125

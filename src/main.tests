@@ -232,14 +232,15 @@ test "a job that falls short is told what to reprint, and that finishes it" {
     expect report(job, cover_press, 255, 106).text_at("job.status") == "enough"
     expect report(job, text_press, 2081, 142).text_at("job.status") == "enough"
 
-    // The folder leaves the text 60 short, which takes 61 printed sheets and 63 blank ones.
+    // The folder leaves the text 60 short, which takes 61 printed sheets. The press's run then
+    // comes to 2142 good and 143 spoiled, which is 62 more sheets than it had.
     warned = report(job, folder, 1980, 101)
     expect warned.text_at("job.status") == "short" and warned.int_at("job.expected") == 970
-    expect warned.json_at("job.shortages") == `[{"section":"text","sheets":63,"enough_for":970}]`
+    expect warned.json_at("job.shortages") == `[{"section":"text","sheets":62,"enough_for":970}]`
 
-    expect issue(job, "text", 62).int_at("job.shortages.0.sheets") == 1
+    expect issue(job, "text", 61).int_at("job.shortages.0.sheets") == 1
     expect issue(job, "text", 1).text_at("job.status") == "enough"
-    expect report(job, text_press, 61, 2).status() == 201
+    expect report(job, text_press, 61, 1).status() == 201
     expect report(job, folder, 60, 1).status() == 201
 
     done = report(job, binder, 1000, 20)

@@ -130,6 +130,14 @@ pub fn Job.finish(self, loss_of: fn(Pairing) -> Loss) -> Int {
 fn Machine.feed(self, pieces: Int, loss: Loss) -> Int {
   has_made_one = (@run?.good else 0) > 0
   var tried = @run?.spoiled else 0, good = 0, spoiled = 0
+
+  // If feeding it this way from the start would have brought it here, it just carries on.
+  if @run is some(run) {
+    while spoiled * 1_000_000 < run.good * loss.running_percent.units { spoiled += 1 }
+    if run.spoiled == loss.setup + spoiled { good = run.good } else { spoiled = 0 }
+  }
+
+  made_before = good
   for _ in 0..pieces {
     if not has_made_one and tried < loss.setup {
       tried += 1
@@ -140,5 +148,5 @@ fn Machine.feed(self, pieces: Int, loss: Loss) -> Int {
     }
   }
 
-  good
+  good - made_before
 }

@@ -156,12 +156,13 @@ pub fn Progress.remaining(self, loss_of: pure fn(Pairing) -> Loss) -> Book {
       stage_at(remaining, @stops[later].place) is some(stage)
         and @floor.station_at(@stops[later].place) is some(station)
         and stage.loss == loss_of(@stops[later].pairing)
+        and stage.prepaid == 0
         and stage.cut_into == station.cut_into
     }
 
     invariant every done in 0..at {
       stage_at(remaining, @stops[done].place) is some(stage)
-        and is_loss_to_come(stage.loss, loss_of(@stops[done].pairing), open_pallets(@history, done))
+        and has_loss_to_come(stage, loss_of(@stops[done].pairing), open_pallets(@history, done))
         and is_stage_of(stage, @floor, @stops[done].place)
     }
 
@@ -169,11 +170,13 @@ pub fn Progress.remaining(self, loss_of: pure fn(Pairing) -> Loss) -> Book {
     position = stop.place.position
     if stop.place.section is some(section) {
       edit stage = remaining.sections[section].line.stages[position]
-      stage.loss.setup = setup_left(stage.loss.setup, @open_runs.get(at))
+      resume(edit stage, @open_runs.get(at))
+      prove has_loss_to_come(stage, loss_of(stop.pairing), open_pallets(@history, at))
       stage.waiting = @floor.waiting(stop.place)
     } else {
       edit stage = remaining.binding.stages[position]
-      stage.loss.setup = setup_left(stage.loss.setup, @open_runs.get(at))
+      resume(edit stage, @open_runs.get(at))
+      prove has_loss_to_come(stage, loss_of(stop.pairing), open_pallets(@history, at))
 
       // Sets that aren't gathered yet are counted with their sections.
       stage.waiting = @floor.binding.waiting(position)
@@ -204,9 +207,10 @@ pub fn Progress.remaining(self, loss_of: pure fn(Pairing) -> Loss) -> Book {
 }
 
 // A machine is set up once it has made a good piece, and stays so until its run ends.
-fn setup_left(setup: Count, open_run: Run?) -> Count {
-  run = open_run else return setup
-  if run.good > 0 { 0 } else { max(setup - run.spoiled, 0) }
+fn resume(edit stage: Stage, open_run: Run?) {
+  run = open_run else return
+  stage.prepaid = stage.loss.prepaid(run.good, run.spoiled)
+  stage.loss.setup = if run.good > 0 { 0 } else { max(stage.loss.setup - run.spoiled, 0) }
 }
 
 // Each step has what's left of the loss of its own machine and paper.
@@ -217,16 +221,17 @@ pub spec fn has_losses_to_come(
 ) -> Bool {
   every at, stop in progress.stops {
     stage_at(book, stop.place) is some(stage)
-      and is_loss_to_come(stage.loss, loss_of(stop.pairing), open_pallets(progress.history, at))
+      and has_loss_to_come(stage, loss_of(stop.pairing), open_pallets(progress.history, at))
   }
 }
 
 // What an open run has spoiled counts toward its setup, and a good piece shows that the setup is
-// over.
-spec fn is_loss_to_come(to_come: Loss, in_full: Loss, open: [Counted]) -> Bool {
+// over. A run that has spoiled just what's expected keeps what that was rounded up by.
+spec fn has_loss_to_come(stage: Stage, in_full: Loss, open: [Counted]) -> Bool {
   is_set_up = open.any(counted => counted.pallet.good > 0)
-  to_come.running_percent == in_full.running_percent
-    and to_come.setup == if is_set_up { 0 } else { max(in_full.setup - spoiled_in(open), 0) }
+  stage.loss.running_percent == in_full.running_percent
+    and stage.prepaid == in_full.rounded_up_by(good_in(open), spoiled_in(open))
+    and stage.loss.setup == if is_set_up { 0 } else { max(in_full.setup - spoiled_in(open), 0) }
 }
 
 spec fn stage_at(book: Book, place: Place) -> Stage? {

@@ -101,15 +101,21 @@ fn finish_by_hand(take progress: Progress, loss: Loss, sheets: [Int]) -> Int {
   for stop in 0..progress.stops.size {
     var setup: Int = loss.setup, good = 0, spoiled = 0
     if progress.open_runs.get(stop) is some(run) {
-      setup = if run.good > 0 { 0 } else { max(setup - run.spoiled, 0) }
+      if run.spoiled == setup + (run.good * loss.millionths()).ceil_div(whole) {
+        good = run.good
+        spoiled = run.spoiled
+      } else {
+        setup = if run.good > 0 { 0 } else { max(setup - run.spoiled, 0) }
+      }
     }
 
+    (good_before, spoiled_before) = (good, spoiled)
     for _ in 0..progress.floor.waiting(progress.stops[stop].place) {
       is_behind = (spoiled - setup) * whole < (good + 1) * loss.millionths()
       if is_behind { spoiled += 1 } else { good += 1 }
     }
 
-    progress.report(stop, good, spoiled)
+    progress.report(stop, good - good_before, spoiled - spoiled_before)
   }
 
   progress.floor.finished()
