@@ -38,12 +38,12 @@ That serves http://127.0.0.1:8080 on a development database. For a real one, set
     post /jobs/1/paper '{"section": "text", "sheets": 163}'    # "status":"enough"
 
 ## Routes
-Each takes a bearer token. `ADMIN_TOKEN` is an estimator's. A write that's repeated with the same `Idempotency-Key` header is done once. A list takes `limit`, and `after` set to the last page's `next`.
+Each but `GET /healthz` takes a bearer token. `ADMIN_TOKEN` is that of account 1, an estimator, and works until that setting is changed. A write that's repeated within a day with the same `Idempotency-Key` header is done once, except that each request for a token makes a new one. A list takes `limit`, and `after` set to the last page's `next`.
 
 | Route | Who | What it does |
 |-|-|-|
 | `POST /accounts` | Estimators | Adds `{name, role}`, where the role is `operator` or `estimator` |
-| `POST /accounts/:id/token` | Estimators | Gives the account a new token, which ends its last one |
+| `POST /accounts/:id/token` | Estimators | Gives the account a new token, which ends the last one from this route. It never ends `ADMIN_TOKEN` |
 | `POST /papers`, `POST /machines`, `PUT /machines/:id` | Estimators | Adds a paper, or adds or changes a machine |
 | `GET /papers`, `GET /machines` | Everyone | Lists them |
 | `GET /machines/:id/losses/:paper_id` | Everyone | Shows the loss to expect, its `basis`, and how many runs it's from |
@@ -54,8 +54,9 @@ Each takes a bearer token. `ADMIN_TOKEN` is an estimator's. A write that's repea
 | `POST /jobs/:id/pallets` | Everyone | Records `{step, good, spoiled, ends_run}` |
 | `POST /jobs/:id/paper` | Everyone | Issues more blank sheets to a section, as for a reprint |
 | `GET /jobs/:id/entries` | Everyone | Lists the job's pallets and paper, and who recorded them |
-| `PUT /jobs/:id/pallets/:entry_id`, `PUT /jobs/:id/paper/:entry_id` | Everyone | Corrects an entry |
+| `PUT /jobs/:id/pallets/:entry_id`, `PUT /jobs/:id/paper/:entry_id` | Everyone | Replaces all of an entry, so send `ends_run` again if the pallet ended its run |
 | `POST /jobs/:id/close`, `POST /jobs/:id/reopen` | Estimators | Closes a job that's delivered or canceled, or undoes that |
+| `GET /healthz` | Anyone | Says that the server is up, without asking the database |
 
 A job's `status` is `enough`, `short`, `complete` or `closed`. `finished` is the books that are done, and `expected` is how many there will be with no more paper. A shortage's `sheets` are blank ones, and include the spoilage of the reprint itself.
 
@@ -74,10 +75,11 @@ Counts can't always tell a wreck from a real change, so the rule has limits:
 - It rests on the starting loss. If that has the setup and the running loss out of proportion, an ordinary run that's much shorter or longer than the rest can be taken for a wreck, or a wrecked one for ordinary.
 - Two similarly bad runs are both learned from, since neither scores more than twice the other. At most one run is ever left out.
 - A bad run that's learned from can still skew the loss. If it's one of few long runs, it can raise the running loss and wipe out the setup, so that small orders run short.
+- So can an ordinary run, if it's the only one of its length. A long one that went a little better than the rest can wipe out the running loss, so that large orders run short.
 
 ## What's proved
 **Estimates,** from an order to the figures in its reply, given the loss of each machine on each paper:
-- Each section gets the fewest sheets that fill the order, and each paper's sheets are the total of its sections'.
+- Each section gets the fewest sheets that fill the order. Each paper is listed once, with the total of its sections' sheets.
 - Each step makes the fewest good pieces that supply the next. Its spoilage is rounded up, by less than one piece.
 - With the same losses, a larger order never gets a smaller estimate for any section.
 - The planner refuses an order exactly when its binding names a paper that no section has, or 100,000,000 sheets aren't enough for a section.
@@ -91,18 +93,19 @@ Counts can't always tell a wreck from a real change, so the rule has limits:
 - A forecast counts each waiting piece once, where it is. It allows each step the loss of its own machine and paper, less the setup that its open run has been through. A run that has spoiled just what's expected so far is rounded up once, and not again for what's left of it.
 - The expected number of books is what the scarcest section is enough for, and is never less than the number finished. A running job is `short` exactly when it's expected to miss its quantity, and `complete` exactly when that many are finished.
 - A section of a running job is named in a shortage exactly when it isn't enough for the order. The shortage has the books that it's enough for, and the fewest sheets that make it enough. Those are null only if that reprint is too large to count.
-- Each route that records or corrects an entry locks the job first, and doesn't succeed without replaying it and storing its runs. Closing and reopening store them too. Runs are only stored under the job's lock, and from its latest replay. These proofs are of which functions are called, and not of what their SQL does.
+- Each route that records or corrects an entry locks the job first, and doesn't succeed without replaying it and storing its runs. Closing and reopening store them too. Runs are only stored under the job's lock, and from its latest replay since that was taken. Every route forecasts a job from its own latest replay. These proofs are of which functions are called, and not of what their SQL does.
 
 **Losses,** given a machine's latest runs and its starting loss:
 - The fit is exactly the one that the other runs give without the wreck, however bad that was. With no wreck, every run is fitted.
 - A fitted loss allows for all that most of the fitted runs spoiled. At least half of those runs spoiled as many pieces as its setup loss, and at least half spoiled as large a share as its running loss, rounded up to four places.
-- So among three or more fitted runs, no one of them takes either loss past what another bears out. Nothing is proved about how spoilage is split between the two losses, and a bad run can skew that, as "Wrecks" says.
+- So among three or more fitted runs, no one of them takes either loss past what another bears out. Nothing is proved about how spoilage is split between the two losses, and one run can skew that, as "Wrecks" says.
 
 The proofs cover the calls that return. That totals don't overflow follows from the limits in NOTES.md, and is checked at run time.
 
 ## What's only tested
 - The SQL: saving entries, reading them in order, the lock, and that the stored runs agree with the entries. Drawn sequences of pallets, paper, corrections, closing and reopening are compared with the model in src/model.tests.
-- Finding a machine's latest 30 runs on a paper, passing their fit to the planner, and how close a fit is.
-- That a new job is issued the paper of its estimate, the steps and sections that `GET /jobs/:id` shows, and the loss that's shown beside each step of an estimate.
+- Finding a machine's latest 30 runs on a paper, filing their fit under that machine and paper, its `basis`, and how close a fit is.
+- That a whole job that goes as estimated is never warned, while the losses stay the same.
+- That a new job is issued the paper of its estimate, which jobs are listed, the steps and sections that `GET /jobs/:id` shows, and the loss that's shown beside each step of an estimate.
 - Refusing a malformed order, an unknown machine, paper, step or section, and an entry for a closed or full job.
 - The JSON, roles, retries, and operators who act at once.

@@ -26,7 +26,7 @@ fn add_account(estimator: Estimator, edit tx: Tx, new: NewAccount) -> Created<Ad
     """)))
 }
 
-// The account's last token stops working. `must_change` fails with 404 if no row matches.
+// The account's last stored token stops working. `must_change` fails with 404 if no row matches.
 fn replace_token(estimator: Estimator, edit tx: Tx, id: Int) -> http.Response {
   token = auth.new_token()
   tx.must_change(

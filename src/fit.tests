@@ -50,6 +50,12 @@ test "a bad run that's learned from can move the whole setup into the running lo
   expect fit_of(List.filled(3, (1000, 120)) + List.filled(2, (50_000, 40_000))) == (0, 12, :fitted)
 }
 
+test "one ordinary run of another length decides the split, however many others agree" {
+  alike = List.filled(29, (500, 110))
+  expect fit_of(alike + [(1000, 110)]) == (110, 0, :fitted)
+  expect fit_of(alike + [(1000, 170)]) == (50, 12, :fitted)
+}
+
 test "a wreck doesn't help to outvote a bad run" {
   expect fit_of([(1000, 120), (1000, 240), (1000, 3000)]) == (200, 4, :scaled)
 }

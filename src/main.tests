@@ -62,6 +62,13 @@ test "only estimators hand out tokens, and a new token ends the last one" {
   })
 }
 
+test "a new token for the admin's account doesn't end ADMIN_TOKEN" {
+  with_server(() => {
+    second = with_token("second", admin().post("/accounts/1/token", "").text_at("token"))
+    expect second.get("/papers").status() == 200 and admin().get("/papers").status() == 200
+  })
+}
+
 test "estimators add papers, each with a name of its own" {
   with_server(() => {
     _ = add_paper("Silk 130")
@@ -453,6 +460,18 @@ test "correcting a pallet mends the warning and what was learned" {
     // A pallet that never was is corrected to nothing.
     expect ann.put(path, pallet_json(1, 0, 0)).text_at("job.status") == "enough"
     expect loss_of(1, 1) == starting_press
+  })
+}
+
+test "a correction replaces the whole pallet, so one without ends_run reopens its run" {
+  with_shop(() => {
+    job = start_job(1000, flyer)
+    ended = report(job, 1, 900, 118, ends_run: true)
+    expect ended.text_at("job.status") == "short"
+
+    path = "/jobs/{job}/pallets/{ended.int_at("entry_id")}"
+    expect admin().put(path, `{"step":1,"good":850,"spoiled":117}`).text_at("job.status")
+      == "enough"
   })
 }
 
