@@ -463,15 +463,43 @@ test "correcting a pallet mends the warning and what was learned" {
   })
 }
 
-test "a correction replaces the whole pallet, so one without ends_run reopens its run" {
+test "a recount has to say whether its pallet ends the run, so it can't hide a shortage" {
   with_shop(() => {
     job = start_job(1000, flyer)
-    ended = report(job, 1, 900, 118, ends_run: true)
-    expect ended.text_at("job.status") == "short"
+    path = "/jobs/{job}/pallets/{report(job, 1, 900, 118, ends_run: true).int_at("entry_id")}"
 
-    path = "/jobs/{job}/pallets/{ended.int_at("entry_id")}"
-    expect admin().put(path, `{"step":1,"good":850,"spoiled":117}`).text_at("job.status")
-      == "enough"
+    refused = admin().put(path, `{"step":1,"good":890,"spoiled":118}`)
+    expect refused.status() == 400 and refused.text_at("field") == "ends_run"
+    shown = admin().get("/jobs/{job}")
+    expect shown.text_at("status") == "short"
+    expect shown.json_at("shortages") == `[{"section":"flyer","sheets":202,"enough_for":900}]`
+    entries = admin().get("/jobs/{job}/entries")
+    expect entries.int_at("items.1.good") == 900 and not entries.contains("corrected")
+    expect loss_of(1, 1) == "100, 2.0000, scaled, 1"
+
+    ended = admin().put(path, pallet_json(1, 890, 118, ends_run: true))
+    expect ended.status() == 200 and ended.text_at("job.status") == "short"
+    expect ended.json_at("job.shortages") == `[{"section":"flyer","sheets":213,"enough_for":890}]`
+
+    reopened = admin().put(path, pallet_json(1, 890, 118, ends_run: false))
+    expect reopened.status() == 200 and reopened.text_at("job.status") == "enough"
+    expect admin().get("/jobs/{job}").int_at("sections.0.steps.0.waiting") == 112
+    expect loss_of(1, 1) == starting_press
+  })
+}
+
+test "a new pallet may leave out ends_run, but its correction may not, even in a closed job" {
+  with_shop(() => {
+    job = start_job(1000, flyer)
+    added = admin().post("/jobs/{job}/pallets", `{"step":1,"good":500,"spoiled":110}`)
+    expect added.status() == 201 and added.text_at("job.status") == "enough"
+    expect admin().get("/jobs/{job}").int_at("sections.0.steps.0.waiting") == 510
+
+    path = "/jobs/{job}/pallets/{added.int_at("entry_id")}"
+    expect admin().put(path, `{"step":1,"good":0,"spoiled":0}`).status() == 400
+    expect admin().post("/jobs/{job}/close", "").status() == 204
+    expect admin().put(path, `{"step":1,"good":0,"spoiled":0}`).status() == 400
+    expect admin().put(path, pallet_json(1, 0, 0, ends_run: false)).status() == 200
   })
 }
 
