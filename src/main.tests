@@ -503,6 +503,35 @@ test "a new pallet may leave out ends_run, but its correction may not, even in a
   })
 }
 
+// The fields are taken from what the server lists, so this covers any that are added later.
+test "a request that replaces something has to give all of its fields, or nothing changes" {
+  with_shop(() => {
+    job = start_job(1000, flyer)
+    _ = report(job, 1, 900, 118, ends_run: each(false, true))
+    if each(false, true) { _ = admin().post("/jobs/{job}/close", "") }
+
+    entries = admin().get("/jobs/{job}/entries")
+    for (path, listed) in [
+      ("/machines/1", admin().get("/machines").json_at("items.0")),
+      ("/jobs/{job}/paper/1", entries.json_at("items.0")),
+      ("/jobs/{job}/pallets/2", entries.json_at("items.1")),
+    ] {
+      var whole = json.decode<Map<Text, json.RawJson>>(listed)
+      whole.retain((field, _) => field != "id" and not field.starts_with("recorded_"))
+      before = test_db.read_rows()
+      for field, _ in whole {
+        var partial = copy whole
+        _ = partial.swap_remove(field)
+        refused = admin().put(path, json.encode(partial))
+        expect refused.status() == 400 and refused.text_at("field") == field
+      }
+
+      expect test_db.read_rows() == before
+      expect admin().put(path, json.encode(whole)).status() == 200
+    }
+  })
+}
+
 test "a pallet that's corrected to nothing doesn't make an old run recent" {
   set_time_limit(120s)
   with_shop(() => {
