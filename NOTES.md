@@ -2,7 +2,6 @@
 
 ## Open questions
 - **Should one ordinary run decide the running loss?** It does if it's the only one of its length. After 29 runs of 500 good and 110 spoiled, a press has 100 and 2%. One run of 1,000 and 110 makes that 110 and 0%, so an order of 100,000 gets 100,110 sheets in place of 102,100. One of 1,000 and 170 makes it 50 and 12%. This stands because the owner asked that fits without a wreck stay as they were. The alternative is to scale the starting loss until there are several runs at each of two lengths.
-- **Should a correction have to say `ends_run`?** One that leaves it out reopens the run. At a section's first step that brings back the blank sheets, so lowering a count can turn `short` into `enough`. Requiring it would prevent that, but refuse callers that leave it out today.
 - **Are "Silk", "silk" and "Silk " one paper?** They're three, each with its own losses, and the same goes for machines. The alternative is to compare them as sections' names are, which needs a rule for any that are stored already.
 - **Should estimators be able to list accounts and shut them off?** Today the only way to end a token is to replace it, by the account's number. An estimator who leaves may hold tokens for other accounts, and no route shows which accounts there are, or whose number is on an entry.
 - **Should one caller's load be limited?** Everyone with a token is trusted, so it isn't. With a page of the largest jobs, 40 listings at once held up a pallet for about 6 seconds. The alternative is to run only a few listings at a time.
@@ -16,6 +15,7 @@
 6. A pallet is never lost or counted twice, even if operators report at once, or retry within a day under the same `Idempotency-Key`.
 7. Each loss is limited by all that the fitted runs spoiled. At least half of them spoiled as many pieces as the setup loss. At least half spoiled as large a percentage of their good pieces, rounded up to four places, as the running loss. More than half spoiled no more than the two losses together allow. So where three or more runs are fitted, no one run takes either loss past what another bears out. Nothing keeps the split between the two: one run that's learned from can move the whole setup into the running loss, so that small orders run short, or the whole running loss into the setup, so that large ones do.
 8. Every loss, estimate and reprint uses the fit that the other runs give without the wreck, however bad it was. With no wreck, all of the latest 30 runs are fitted. README.md says what a wreck is.
+9. A correction never ends or reopens a run unless it says so.
 
 ## Other rules
 - An estimate has no safety margin. It allows for a typical run, and a job that does worse gets a warning. An estimator who wants a margin issues more paper to the job.

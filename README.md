@@ -51,10 +51,10 @@ Each but `GET /healthz` takes a bearer token. `ADMIN_TOKEN` is that of account 1
 | `POST /jobs` | Estimators | Starts a job, and issues it the paper of its estimate |
 | `GET /jobs` | Everyone | Lists running jobs with their shortages, or with `?closed=true` the closed ones |
 | `GET /jobs/:id` | Everyone | Shows a job, its step numbers, and what's waiting at each step |
-| `POST /jobs/:id/pallets` | Everyone | Records `{step, good, spoiled, ends_run}` |
+| `POST /jobs/:id/pallets` | Everyone | Records `{step, good, spoiled, ends_run}`. Leaving out `ends_run` means false |
 | `POST /jobs/:id/paper` | Everyone | Issues more blank sheets to a section, as for a reprint |
 | `GET /jobs/:id/entries` | Everyone | Lists the job's pallets and paper, and who recorded them |
-| `PUT /jobs/:id/pallets/:entry_id`, `PUT /jobs/:id/paper/:entry_id` | Everyone | Replaces all of an entry, so send `ends_run` again if the pallet ended its run |
+| `PUT /jobs/:id/pallets/:entry_id`, `PUT /jobs/:id/paper/:entry_id` | Everyone | Replaces all of an entry. One that leaves out a field, even `ends_run`, gets 400 |
 | `POST /jobs/:id/close`, `POST /jobs/:id/reopen` | Estimators | Closes a job that's delivered or canceled, or undoes that |
 | `GET /healthz` | Anyone | Says that the server is up, without asking the database |
 
@@ -108,4 +108,5 @@ The proofs cover the calls that return. That totals don't overflow follows from 
 - That a whole job that goes as estimated is never warned, while the losses stay the same.
 - That a new job is issued the paper of its estimate, which jobs are listed, the steps and sections that `GET /jobs/:id` shows, and the loss that's shown beside each step of an estimate.
 - Refusing a malformed order, an unknown machine, paper, step or section, and an entry for a closed or full job.
+- That a correction which leaves out a field is refused, and changes nothing.
 - The JSON, roles, retries, and operators who act at once.

@@ -6,9 +6,10 @@ import server/db { Page, Tx }
 import server/http { Created, SignedIn }
 import server/owned
 import server/verbs { Verbs }
-import ./job_store { Job, Overdrawn, Pallet, Paper, SignedEntry }
+import ./job_store { Job, Overdrawn, Pallet, Paper, SignedEntry, StepNumber }
 import ./job_views { Outlook }
 import ./losses
+import ./progress { Amount }
 import ./access
 
 pub fn add_routes(edit router: http.Router<Text>) {
@@ -25,7 +26,9 @@ const max_entries = 20_000
 
 data Recorded is Json { entry_id: Int, job: Outlook }
 
-fn add_pallet(caller: SignedIn<Text>, edit tx: Tx, id: Int, pallet: Pallet) -> Created<Recorded> {
+data NewPallet is Json { step: StepNumber, good: Amount, spoiled: Amount, ends_run: Bool = false }
+
+fn add_pallet(caller: SignedIn<Text>, edit tx: Tx, id: Int, new: NewPallet) -> Created<Recorded> {
   claim before job_store.add_pallet(_, changed, _, _) {
     last job_store.lock returned locked and locked.id == changed.id
   }
@@ -34,6 +37,7 @@ fn add_pallet(caller: SignedIn<Text>, edit tx: Tx, id: Int, pallet: Pallet) -> C
     after job_store.add_pallet(_, changed, _, _) returned _ { settle(job: changed) returned _ }
   }
 
+  pallet = Pallet { step: new.step, good: new.good, spoiled: new.spoiled, ends_run: new.ends_run }
   job = lock_to_add(edit tx, id)
   check_pallet(job, pallet)
   entry_id = job_store.add_pallet(edit tx, job, pallet, caller.id)

@@ -26,9 +26,10 @@ pub fn lock(edit tx: Tx, id: Int) -> Job { error.found(tx.find_for_update<Job>(a
 // Blank sheets that were issued to a section, at the start or for a reprint.
 pub data Paper is Json { section: Text, sheets: Amount }
 
-type StepNumber = Int where it >= 1
+pub type StepNumber = Int where it >= 1
 
-pub data Pallet is Json { step: StepNumber, good: Amount, spoiled: Amount, ends_run: Bool = false }
+// A correction is read as this, so a default here would overwrite what was recorded.
+pub data Pallet is Json { step: StepNumber, good: Amount, spoiled: Amount, ends_run: Bool }
 
 // Returns the entry's id.
 pub fn add_paper(edit tx: Tx, job: Job, paper: Paper, account: Str) -> Int {
