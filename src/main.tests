@@ -1,6 +1,7 @@
 // These tests run the real server beside an empty database, on a simulated network and clock.
 import json
 import keys { FakeKeys }
+import sql
 import tasks
 import server/access_test { Customer }
 import server/db { Schema }
@@ -34,9 +35,11 @@ fn add_operator(name: Str) -> TestClient {
   with_token(name, admin().post("/accounts/{id}/token", "").text_at("token"))
 }
 
-fn add_paper(name: Str) -> Int {
-  admin().post("/papers", json.object().text("name", name).finish()).int_at("id")
+fn post_paper(name: Str) -> Reply {
+  admin().post("/papers", json.object().text("name", name).finish())
 }
+
+fn add_paper(name: Str) -> Int { post_paper(name).int_at("id") }
 
 fn machine_json(name: Str, setup: Int, percent: Str) -> Text {
   `{"name":"`
@@ -668,6 +671,94 @@ test "a wreck is judged by today's starting loss, and there's none if that's zer
     _ = admin().put("/machines/1", machine_json("Press", 100, "2"))
     expect loss_of(1, 1) == "100, 2.0000, fitted, 3"
     expect sheets_for(100) == 202 and sheets_for(5000) == 5200
+  })
+}
+
+// ## Names
+
+// Adds paper 1 and machine 1.
+fn with_one_press(scene: fn()) {
+  with_server(() => {
+    _ = (add_paper("Silk"), add_machine("Press", 100, "2"))
+    scene()
+  })
+}
+
+fn is_name_taken(reply: Reply) -> Bool {
+  reply.status() == 409 and reply.text_at("code") == "name_taken"
+}
+
+fn names_at(path: Str) -> List<Text> {
+  listed = admin().get(path)
+  List.filled_by(listed.int_at("items.size"), at => listed.text_at("items.{at}.name"))
+}
+
+test "a paper can't be added again in another case, spacing or encoding" {
+  with_one_press(() => {
+    for name in ["silk", "Silk ", " SILK"] { expect is_name_taken(post_paper(name)) }
+    for name in ["Silk 150", "Press", " Crème "] { expect post_paper(name).status() == 201 }
+    for name in ["CRÈME", "Cre\u{300}me"] { expect is_name_taken(post_paper(name)) }
+    expect post_paper("Creme").status() == 201
+    expect names_at("/papers") == ["Silk", "Silk 150", "Press", " Crème ", "Creme"]
+  })
+}
+
+test "a machine can take another spelling of its own name, but not of another's" {
+  with_one_press(() => {
+    expect is_name_taken(admin().post("/machines", machine_json("press ", 0, "0")))
+    path = "/machines/{add_machine("Folder", 20, "1")}"
+    before = admin().get("/machines").body
+    expect is_name_taken(admin().put(path, machine_json("PRESS", 0, "0")))
+    expect admin().get("/machines").body == before
+
+    expect admin().put(path, machine_json("FOLDER", 20, "1")).status() == 200
+    expect admin().put(path, machine_json("Folder 2", 20, "1")).status() == 200
+    expect admin().post("/machines", machine_json("folder", 20, "1")).status() == 201
+    expect admin().put("/machines/9", machine_json("Press", 0, "0")).status() == 404
+  })
+}
+
+test "of eight spellings of a paper that are added at once, one is kept" {
+  with_one_press(() => {
+    names: List<Text> = ["Matt", "matt", "MATT", "mAtt", "Matt ", " Matt", "matt ", " MATT "]
+    replies = tasks.map_index(names.size, at => post_paper(names[at]))
+    expect replies.count(is_name_taken) == 7
+    kept = replies.find_where(reply => reply.status() == 201) else panic("one is added")
+    expect names_at("/papers") == ["Silk", names[kept]]
+  })
+}
+
+// A shop from when names were compared exactly. "Press" has learned 200 and 4% on "Silk".
+const shop_with_twins: Sql = """
+  insert into paper (name) values ('Silk'), ('Silk ');
+  insert into machine (name, setup, running_percent) values ('Press', 100, 2), ('press', 100, 2);
+  insert into job (name, quantity, layout) values ('Flyers', 1000,
+    '\{"sections": [\{"name": "text", "paper_id": 1, "per_book": 1,
+      "steps": [\{"machine_id": 1, "cut_into": 1}]}]}');
+  insert into entry (job_id, section, sheets, recorded_by)
+  values (1, 'text', 1120, 1), (1, 'text', 120, 1);
+  insert into entry (job_id, step, good, spoiled, ends_run, recorded_by)
+  values (1, 1, 1000, 240, true, 1);
+  insert into run values (3, 1, 1, 1, 1000, 240)
+  """
+
+fn with_twins(scene: fn()) {
+  test_db.run(main, database.Migrations.steps[..10], inserts: [shop_with_twins], scene)
+}
+
+test "twins that were stored already stay apart, and each machine's loss can still be changed" {
+  with_twins(() => {
+    expect names_at("/papers") == ["Silk", "Silk "] and names_at("/machines") == ["Press", "press"]
+    expect admin().get("/jobs/1").text_at("status") == "complete"
+    on_twin = flyer.replace(`"paper_id": 1`, `"paper_id": 2`)
+    expect sheets_for(5000) == 5400 and estimate(5000, on_twin).int_at("sections.0.sheets") == 5200
+    expect is_name_taken(post_paper("SILK"))
+
+    for (id, name) in [(2, "press"), (1, "Press")] {
+      expect admin().put("/machines/{id}", machine_json(name, 50, "1")).status() == 200
+      expect is_name_taken(admin().put("/machines/{id}", machine_json("PRESS", 0, "0")))
+      expect loss_of(id, 2) == "50, 1.0000, starting, 0"
+    }
   })
 }
 
