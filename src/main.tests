@@ -762,6 +762,96 @@ test "twins that were stored already stay apart, and each machine's loss can sti
   })
 }
 
+// Each row is one name. They're written by hand, so as to share nothing with the code.
+const spellings: List<List<Text>> = [
+  ["Press", "press", "PRESS", " Press "],
+  ["Silk", "Silk ", "silk", "\u{a0}SILK\u{3000}"],
+  ["Crème", " Crème ", "CRÈME", "Cre\u{300}me"],
+  ["Creme", "creme", "CREME ", " cReme"],
+  ["Cre me", "cre me", "CRE ME", " Cre me "],
+]
+
+type NameRow = Int where 0 <= it <= 4
+type Spelling = Int where 0 <= it <= 3
+
+// `rename` picks among the machines that there are.
+type Naming = add_paper | add_machine | rename(machine: Handful)
+
+fn expect_unless_taken(is_taken: Bool, status: Int, send: fn() -> Reply) {
+  before = test_db.read_rows()
+  reply = send()
+  if is_taken {
+    expect is_name_taken(reply) and test_db.read_rows() == before
+  } else {
+    expect reply.status() == status
+  }
+}
+
+test "a name is refused exactly when it's new to its owner, and another of its kind has it" (
+  requests: [(Naming, NameRow, Spelling); 16],
+) {
+  set_time_limit(5m)
+  with_twins(() => {
+    var papers = names_at("/papers"), machines = names_at("/machines")
+    for (naming, row, spelling) in requests {
+      name = spellings[row][spelling]
+      match naming {
+        :add_paper => {
+          is_taken = papers.any(other => spellings[row].has(other))
+          expect_unless_taken(is_taken, 201, () => post_paper(name))
+          if not is_taken { papers.push(name) }
+        }
+        :add_machine => {
+          is_taken = machines.any(other => spellings[row].has(other))
+          expect_unless_taken(
+            is_taken,
+            201,
+            () => admin().post("/machines", machine_json(name, 0, "0")),
+          )
+          if not is_taken { machines.push(name) }
+        }
+        :rename(machine) => {
+          at = machine % machines.size
+          path = "/machines/{admin().get("/machines").int_at("items.{at}.id")}"
+          is_taken = name != machines[at]
+            and machines.any(other => other != machines[at] and spellings[row].has(other))
+          expect_unless_taken(is_taken, 200, () => admin().put(path, machine_json(name, 0, "0")))
+          if not is_taken { machines[at] = name }
+        }
+      }
+
+      expect names_at("/papers") == papers and names_at("/machines") == machines
+    }
+  })
+}
+
+test "of machines that are added and renamed at once, only one gets a name" {
+  set_time_limit(5m)
+  with_twins(() => {
+    replies = simulate(only: [], () => tasks.map_index(4, at => match at {
+      0 => admin().put("/machines/1", machine_json("Folder", 0, "0"))
+      1 => admin().put("/machines/2", machine_json("folder", 0, "0"))
+      2 => admin().post("/machines", machine_json("FOLDER", 0, "0"))
+      else => admin().post("/machines", machine_json("Folder ", 0, "0"))
+    }))
+
+    expect replies.count(is_name_taken) == 3
+    expect names_at("/machines").count(name => name.trim().lower_ascii() == "folder") == 1
+  })
+}
+
+test "changing a twin's loss while it's renamed can't give it its old name back" {
+  set_time_limit(5m)
+  with_twins(() => {
+    names = each(["Folder", "press"], ["press", "Folder"])
+    _ = simulate(only: [], () => tasks.map_index(2, at => {
+      admin().put("/machines/2", machine_json(names[at], 0, "0"))
+    }))
+
+    expect names_at("/machines") == ["Press", "Folder"]
+  })
+}
+
 // ## Closing and listing
 
 test "closing a job ends its runs and its warnings, and reopening it brings them back" {
