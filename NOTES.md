@@ -2,7 +2,6 @@
 
 ## Open questions
 - **Should one ordinary run decide the running loss?** It does if it's the only one of its length. After 29 runs of 500 good and 110 spoiled, a press has 100 and 2%. One run of 1,000 and 110 makes that 110 and 0%, so an order of 100,000 gets 100,110 sheets in place of 102,100. One of 1,000 and 170 makes it 50 and 12%. This stands because the owner asked that fits without a wreck stay as they were. The alternative is to scale the starting loss until there are several runs at each of two lengths.
-- **Are "Silk", "silk" and "Silk " one paper?** They're three, each with its own losses, and the same goes for machines. The alternative is to compare them as sections' names are, which needs a rule for any that are stored already.
 - **Should estimators be able to list accounts and shut them off?** Today the only way to end a token is to replace it, by the account's number. An estimator who leaves may hold tokens for other accounts, and no route shows which accounts there are, or whose number is on an entry.
 - **Should one caller's load be limited?** Everyone with a token is trusted, so it isn't. With a page of the largest jobs, 40 listings at once held up a pallet for about 6 seconds. The alternative is to run only a few listings at a time.
 
@@ -16,6 +15,7 @@
 7. Each loss is limited by all that the fitted runs spoiled. At least half of them spoiled as many pieces as the setup loss. At least half spoiled as large a percentage of their good pieces, rounded up to four places, as the running loss. More than half spoiled no more than the two losses together allow. So where three or more runs are fitted, no one run takes either loss past what another bears out. Nothing keeps the split between the two: one run that's learned from can move the whole setup into the running loss, so that small orders run short, or the whole running loss into the setup, so that large ones do.
 8. Every loss, estimate and reprint uses the fit that the other runs give without the wreck, however bad it was. With no wreck, all of the latest 30 runs are fitted. README.md says what a wreck is.
 9. A correction never ends or reopens a run unless it says so.
+10. No request gives a paper or a machine a new name that another of its kind has, even if several arrive at once. README.md says when two names are the same.
 
 ## Other rules
 - An estimate has no safety margin. It allows for a typical run, and a job that does worse gets a warning. An estimator who wants a margin issues more paper to the job.
@@ -31,7 +31,7 @@
 - Of two middle runs, the fit takes the worse. So until three of a machine's runs on a paper are fitted, one bad run does set its loss.
 - Entries are corrected and never deleted, so a mistaken one is corrected to zero. It then counts for nothing, even in how recent a run is, unless it still has `ends_run`. A correction gets 409 if a later pallet has used what it takes away, or if it uses pieces or paper that only came after it. A closed job takes corrections, but no new entries.
 - A job's quantity and layout can't be changed. Close it and start another.
-- Papers and machines each have unique names, which are compared exactly. A job's sections have names that differ by more than case, and are referred to by their exact spelling.
+- No two of a job's sections have the same name, and each is referred to by its exact spelling.
 - An order has up to 100 sections. A section or the binding has up to 10 steps, which together cut a piece into at most 1,000. `per_book` is at most 1,000, and a job has at most 20,000 entries.
 - A quantity, a count or an issue of paper is at most 100,000,000, and an order that needs more sheets than that for a section gets 422. A shortage's `sheets` is null only if that section's own reprint would need more pieces than 64 bits can count.
 - A starting loss has a setup of at most 1,000,000, and a running loss of at most 100%, to four places.

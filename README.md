@@ -60,6 +60,13 @@ Each but `GET /healthz` takes a bearer token. `ADMIN_TOKEN` is that of account 1
 
 A job's `status` is `enough`, `short`, `complete` or `closed`. `finished` is the books that are done, and `expected` is how many there will be with no more paper. A shortage's `sheets` are blank ones, and include the spoilage of the reprint itself.
 
+## Names
+Two names are the same if they differ only in case, in white space at either end, or in how an accented letter was encoded. So "Crème" is " CRÈME", but isn't "Creme". A name is stored and shown as it was typed.
+
+Adding a paper, or adding or renaming a machine, gets 409 `name_taken` if another of its kind has the same name, and changes nothing. A machine may take another spelling of its own name, if no other machine has that name.
+
+An older database may hold twins, such as "Silk" and "Silk ". They stay apart, each with its own number, name and losses. To change the starting loss of a machine that has a twin, send its name exactly as it's stored.
+
 ## How it counts
 - A step's counts are of what was fed to it. Each good piece then becomes `cut_into` pieces, so a cutter that makes 400 covers from 100 sheets reports 100 good.
 - The binding is counted in sets. Each set, good or spoiled, takes `per_book` pieces from every section. Without a `binding`, each whole set is a finished book.
@@ -109,4 +116,5 @@ The proofs cover the calls that return. That totals don't overflow follows from 
 - That a new job is issued the paper of its estimate, which jobs are listed, the steps and sections that `GET /jobs/:id` shows, and the loss that's shown beside each step of an estimate.
 - Refusing a malformed order, an unknown machine, paper, step or section, and an entry for a closed or full job.
 - That a correction which leaves out a field is refused, and changes nothing.
+- That a name is refused just when it's taken, even if requests arrive at once, and that stored twins stay apart.
 - The JSON, roles, retries, and operators who act at once.

@@ -1,9 +1,12 @@
 // The shop's papers and machines.
 import error
 import json { Json }
+import sql
+import unicode
 import server/db { Page, Tx }
 import server/http { Created, SignedIn }
 import server/owned
+import server/row
 import server/verbs { Verbs }
 import ./access { Estimator, Machine, Paper }
 import ./fit { Fit }
@@ -30,11 +33,14 @@ fn list_papers(_: SignedIn<Text>, paging: Paging) -> Page<Paper> {
 data NewPaper is Json { name: Name }
 
 fn add_paper(estimator: Estimator, edit tx: Tx, new: NewPaper) -> Created<Paper> {
-  added = tx.execute_one<Paper>("""
-    insert into {access.papers_to_edit(estimator)} (name) values ({new.name})
-    on conflict (name) do nothing returning *
-    """)
-  Created(added else fail error.conflict("A paper has that name already.", code: "name_taken"))
+  lock_names(edit tx)
+  if is_taken(edit tx, new.name, "select name from {access.papers()}") {
+    fail error.conflict("A paper has that name already.", code: "name_taken")
+  }
+
+  Created(row.required(tx.execute_one<Paper>("""
+    insert into {access.papers_to_edit(estimator)} (name) values ({new.name}) returning *
+    """)))
 }
 
 fn list_machines(_: SignedIn<Text>, paging: Paging) -> Page<Machine> {
@@ -48,30 +54,37 @@ data StartingLoss { setup: StartingSetup, running_percent: StartingRate }
 data NewMachine is Json { name: Name, starting_loss: StartingLoss }
 
 fn add_machine(estimator: Estimator, edit tx: Tx, new: NewMachine) -> Created<Machine> {
-  added = tx.execute_one<Machine>("""
+  lock_names(edit tx)
+  if is_taken(edit tx, new.name, "select name from {access.machines()}") {
+    fail machine_name_taken()
+  }
+
+  Created(row.required(tx.execute_one<Machine>("""
     insert into {access.machines_to_edit(estimator)} (name, setup, running_percent)
     values ({new.name}, {new.starting_loss.setup}, {new.starting_loss.running_percent})
-    on conflict (name) do nothing returning *
-    """)
-  Created(added else fail machine_name_taken())
+    returning *
+    """)))
 }
 
 fn machine_name_taken() -> error.Error {
   error.conflict("A machine has that name already.", code: "name_taken")
 }
 
-// If another machine has the name, the unique key refuses it with a 409.
+// A machine may always keep its exact name, since an older database can hold a twin of it.
 fn change_machine(estimator: Estimator, edit tx: Tx, id: Int, new: NewMachine) -> Machine {
-  changed = tx.execute_one<Machine>("""
+  lock_names(edit tx)
+  stored = error.found(tx.find<Machine>(access.machines(), id))
+  if new.name != stored.name
+      and is_taken(edit tx, new.name, "select name from {access.machines()} where id <> {id}") {
+    fail machine_name_taken()
+  }
+
+  row.required(tx.execute_one<Machine>("""
     update {access.machines_to_edit(estimator)}
     set name = {new.name}, setup = {new.starting_loss.setup},
       running_percent = {new.starting_loss.running_percent}
     where id = {id} returning *
-    """) catch error.Error { status: 409, .. } {
-    fail machine_name_taken()
-  }
-
-  error.found(changed)
+    """))
 }
 
 fn show_loss(_: SignedIn<Text>, edit tx: Tx, machine_id: Int, paper_id: Int) -> Fit {
@@ -79,4 +92,17 @@ fn show_loss(_: SignedIn<Text>, edit tx: Tx, machine_id: Int, paper_id: Int) -> 
   _ = error.found(tx.find<Paper>(access.papers(), paper_id))
   pairing = Pairing { machine_id, paper_id }
   losses.load(edit tx, Set.of([pairing])).fit_of(pairing)
+}
+
+// ## Names
+
+// Every write to a paper or a machine starts here, so that the names it reads stay as they are
+// until it commits. A unique key can't do this, since Postgres doesn't compare names as we do.
+fn lock_names(edit tx: Tx) {
+  tx.execute("select pg_advisory_xact_lock(hashtext(current_schema() || '.names'))")
+}
+
+fn is_taken(edit tx: Tx, name: Str, others: sql.Statement<Text>) -> Bool {
+  key = unicode.name_key(name)
+  tx.all<Text>(others).any(other => unicode.name_key(other) == key)
 }
