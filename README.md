@@ -107,6 +107,8 @@ Counts can't always tell a wreck from a real change, so the rule has limits:
 - A fitted loss allows for all that most of the fitted runs spoiled. At least half of those runs spoiled as many pieces as its setup loss, and at least half spoiled as large a share as its running loss, rounded up to four places.
 - So among three or more fitted runs, no one of them takes either loss past what another bears out. Nothing is proved about how spoilage is split between the two losses, and one run can skew that, as "Wrecks" says.
 
+**Names:** no route writes a paper or a machine without first taking the lock on names, in the same transaction. That's a proof of which functions are called. The lock's SQL, and comparing the names, are only tested.
+
 The proofs cover the calls that return. That totals don't overflow follows from the limits in NOTES.md, and is checked at run time.
 
 ## What's only tested

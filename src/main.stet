@@ -44,6 +44,11 @@ claim before job_views.outlook(job, progress, expected) inside db.change, db.sna
     and identical(loaded, expected)
 }
 
+// Papers and machines are only written under the lock on names, which is taken before any is read.
+claim before access.papers_to_edit(_) inside db.change { catalog.lock_names returned _ }
+claim before access.machines_to_edit(_) inside db.change { catalog.lock_names returned _ }
+claim before catalog.is_taken(_, _, _) inside db.change { catalog.lock_names returned _ }
+
 fn add_routes(edit router: http.Router<Text>) {
   accounts.add_routes(edit router)
   catalog.add_routes(edit router)
