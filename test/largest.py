@@ -87,7 +87,8 @@ def test_largest_job():
     job = ok("POST", "/jobs", {"name": "largest", **order})
     assert job["expected"] == order["quantity"] and job["binding"][-1]["step"] == 1010
     pallet = {"step": 991, "good": 0, "spoiled": 107}
-    [shortage] = ok("POST", f"/jobs/{job['id']}/pallets", pallet)["job"]["shortages"]
+    recorded = ok("POST", f"/jobs/{job['id']}/pallets", pallet)
+    [shortage] = recorded["job"]["shortages"]
     assert (shortage["section"], shortage["sheets"]) == (sections[99]["name"], 7)
 
     # Sending these one at a time would take minutes. They leave room for one more entry: every
@@ -108,6 +109,7 @@ def test_largest_job():
     last = ok("POST", f"{path}/paper", {"section": sections[0]["name"], "sheets": 1})["entry_id"]
     assert call("POST", f"{path}/pallets", pallet)[1]["code"] == "too_many_entries"
     ok("PUT", f"{path}/paper/{last}", {"section": sections[0]["name"], "sheets": 2})
+    ok("PUT", f"{path}/pallets/{recorded['entry_id']}", {**pallet, "ends_run": False})
     assert ok("GET", f"/machines/{machines[1]}/losses/{sections[0]['paper_id']}") == {
         "loss": {"setup": 50, "running_percent": 0.5},
         "basis": "fitted",
@@ -171,6 +173,30 @@ def test_two_copies_share_one_job():
     assert ok("GET", path)["finished"] == 1000
 
 
+def test_two_copies_share_many_names():
+    run_sql("""
+        insert into paper (name) select repeat('É', 90) || n from generate_series(1, 10000) n;
+        insert into machine (name, setup, running_percent)
+        select repeat('É', 90) || n, 0, 0 from generate_series(1, 10000) n
+    """)
+    loss = {"starting_loss": {"setup": 0, "running_percent": 0}}
+    renamed = [add_machine(f"folder {n}", 0, 0) for n in range(6)]
+
+    for requests in [
+        [("POST", "/papers", {})] * 12,
+        [("POST", "/machines", loss)] * 6 + [("PUT", f"/machines/{id}", loss) for id in renamed],
+    ]:
+
+        def ask(n):
+            method, path, body = requests[n]
+            name = "É" * n + "é" * (100 - n)
+            return call(method, path, {**body, "name": name}, PORTS[n % 2])[1].get("code", "given")
+
+        with ThreadPoolExecutor(12) as pool:
+            answers = sorted(pool.map(ask, range(12)))
+        assert answers == ["given"] + ["name_taken"] * 11, answers
+
+
 servers = [
     subprocess.Popen(
         [os.environ["PROGRAM"]], env={**os.environ, "PORT": str(port), "ADMIN_TOKEN": TOKEN}
@@ -183,6 +209,7 @@ try:
     test_largest_job()
     test_most_cuts_and_worst_losses()
     test_two_copies_share_one_job()
+    test_two_copies_share_many_names()
 finally:
     for server in servers:
         server.terminate()
