@@ -1,9 +1,7 @@
 # Notes
 
 ## Open questions
-- **Should one ordinary run decide the running loss?** It does if it's the only one of its length. After 29 runs of 500 good and 110 spoiled, a press has 100 and 2%. One run of 1,000 and 110 makes that 110 and 0%, so an order of 100,000 gets 100,110 sheets in place of 102,100. One of 1,000 and 170 makes it 50 and 12%. This stands because the owner asked that fits without a wreck stay as they were. The alternative is to scale the starting loss until there are several runs at each of two lengths.
-- **Should estimators be able to list accounts and shut them off?** Today the only way to end a token is to replace it, by the account's number. An estimator who leaves may hold tokens for other accounts, and no route shows which accounts there are, or whose number is on an entry.
-- **Should one caller's load be limited?** Everyone with a token is trusted, so it isn't. With a page of the largest jobs, 40 listings at once held up a pallet for about 6 seconds. The alternative is to run only a few listings at a time.
+There are none.
 
 ## Rules that must always hold
 1. Counts convert exactly through cutting and gathering: no machine is credited with more than reached it.

@@ -82,7 +82,12 @@ Counts can't always tell a wreck from a real change, so the rule has limits:
 - It rests on the starting loss. If that has the setup and the running loss out of proportion, an ordinary run that's much shorter or longer than the rest can be taken for a wreck, or a wrecked one for ordinary.
 - Two similarly bad runs are both learned from, since neither scores more than twice the other. At most one run is ever left out.
 - A bad run that's learned from can still skew the loss. If it's one of few long runs, it can raise the running loss and wipe out the setup, so that small orders run short.
-- So can an ordinary run, if it's the only one of its length. A long one that went a little better than the rest can wipe out the running loss, so that large orders run short.
+- So can an ordinary run, if it's the only one of its length. A long one that went a little better than the rest can wipe out the running loss, so that large orders run short. "Limits" has an example.
+
+## Limits
+- **One run can decide the running loss,** if it's the only one of its length. After 29 runs of 500 good and 110 spoiled, a press has 100 and 2%. One run of 1,000 and 110 makes that 110 and 0%, so an order of 100,000 gets 100,110 sheets in place of 102,100. The counts can't tell that run's luck from a real running loss, and holding to the starting proportions is worse when those are wrong.
+- **Accounts aren't listed or shut off.** To end someone's token, replace it with `POST /accounts/:id/token`, so keep a note of each account's number.
+- **One caller's load isn't limited,** since everyone with a token works in the shop. With a page of the largest jobs, 40 listings at once held up a pallet for about 6 seconds.
 
 ## What's proved
 **Estimates,** from an order to the figures in its reply, given the loss of each machine on each paper:
