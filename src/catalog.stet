@@ -9,10 +9,10 @@ import server/owned
 import server/row
 import server/verbs { Verbs }
 import ./access { Estimator, Machine, Paper }
-import ./fit { Fit }
 import ./layout { Pairing }
 import ./loss { Percent }
-import ./losses
+import ./losses { LossView }
+import ./margin { Safety }
 import ./names { Name }
 
 pub fn add_routes(edit router: http.Router<Text>) {
@@ -87,11 +87,19 @@ fn change_machine(estimator: Estimator, edit tx: Tx, id: Int, new: NewMachine) -
     """))
 }
 
-fn show_loss(_: SignedIn<Text>, edit tx: Tx, machine_id: Int, paper_id: Int) -> Fit {
+data LossQuery is http.Query { safety: Safety = 0 }
+
+fn show_loss(
+  _: SignedIn<Text>,
+  edit tx: Tx,
+  machine_id: Int,
+  paper_id: Int,
+  query: LossQuery,
+) -> LossView {
   _ = error.found(tx.find<Machine>(access.machines(), machine_id))
   _ = error.found(tx.find<Paper>(access.papers(), paper_id))
   pairing = Pairing { machine_id, paper_id }
-  losses.load(edit tx, Set.of([pairing])).fit_of(pairing)
+  losses.load(edit tx, Set.of([pairing])).view(pairing, query.safety)
 }
 
 // ## Names

@@ -6,12 +6,11 @@ import server/db { Tx }
 import server/http { SignedIn }
 import server/verbs { Verbs }
 import ./book { Book, BookPlan, books_from, has_right_passes, is_least }
-import ./fit { Fit }
 import ./layout {
   Layout, Pairing, Quantity, Section, Step, allowed_sheets_can_be_counted, is_unstarted, max_amount,
 }
 import ./line { Plan }
-import ./losses { Losses }
+import ./losses { LossView, Losses }
 
 pub fn add_routes(edit router: http.Router<Text>) { router.query("POST /estimates", estimate) }
 
@@ -63,7 +62,7 @@ data Estimate is Json {
 
 data PaperEstimate { paper_id: Int, sheets: Int }
 data SectionEstimate { name: Text, paper_id: Int, sheets: Int, steps: List<StepEstimate> }
-data StepEstimate { machine_id: Int, good: Int, spoiled: Int, fit: Flat<Fit> }
+data StepEstimate { machine_id: Int, good: Int, spoiled: Int, loss: Flat<LossView> }
 
 fn estimate(_: SignedIn<Text>, edit tx: Tx, order: Order) -> Estimate {
   // The reply shows the plan for this very order, with the losses that were just read.
@@ -127,7 +126,7 @@ fn show_steps(steps: [Step], paper_id: Int, plan: Plan, expected: Losses) -> Lis
     machine_id: steps[at].machine_id,
     good: plan.passes[at].good,
     spoiled: plan.passes[at].spoiled,
-    fit: Flat(expected.fit_of(Pairing { machine_id: steps[at].machine_id, paper_id })),
+    loss: Flat(expected.view(Pairing { machine_id: steps[at].machine_id, paper_id }, 0)),
   })
 }
 

@@ -1,6 +1,5 @@
 // Fits a setup loss and a running loss to a machine's runs on one paper, leaving out any wreck. It
 // goes by medians (the Theil-Sen line), which the bad runs that remain sway less than averages.
-import json { Json }
 import ./loss { Count, Loss, Percent, whole }
 
 // Far more than a job's entries can add up to, and few enough that their millionths fit in an Int.
@@ -14,7 +13,8 @@ pub data Run { good: Total, spoiled: Total } where good >= 1
 // - `fitted`: both come from the runs.
 pub type Basis = starting | scaled | fitted
 
-pub data Fit is Json { loss: Loss, basis: Basis, runs: Int }
+// `runs` are those that the loss is fitted to.
+pub data Fit { loss: Loss, basis: Basis, runs: List<Run> }
 
 pub fn fit(runs: [Run], starting: Loss) -> Fit {
   // A wreck has no say: the answer is the one that the other runs give.
@@ -44,8 +44,8 @@ spec fn is_wreck(runs: [Run], at: Int, starting: Loss) -> Bool {
 }
 
 // The whole pieces that a loss expects a run to spoil.
-spec fn allowance(run: Run, starting: Loss) -> Int {
-  starting.setup + (run.good * starting.millionths()).ceil_div(whole)
+pub spec fn allowance(run: Run, loss: Loss) -> Int {
+  loss.setup + (run.good * loss.millionths()).ceil_div(whole)
 }
 
 fn find_wreck(runs: [Run], starting: Loss) -> Size? {
@@ -85,7 +85,7 @@ fn predicted(run: Run, starting: Loss) -> Count {
 }
 
 fn fit_all(runs: [Run], starting: Loss) -> Fit {
-  claim result.runs == runs.size
+  claim result.runs == runs
   claim if runs.is_empty() { result.loss == starting }
 
   // It allows for all that most of the runs spoiled.
@@ -97,7 +97,7 @@ fn fit_all(runs: [Run], starting: Loss) -> Fit {
   claim runs.count(run => run.spoiled >= result.loss.setup) * 2 >= runs.size
   claim runs.count(run => share(run) >= result.loss.millionths()) * 2 >= runs.size
 
-  if runs.is_empty() { return Fit { loss: starting, basis: :starting, runs: 0 } }
+  if runs.is_empty() { return Fit { loss: starting, basis: :starting, runs: [] } }
 
   slope = median_slope(runs)
   proposed = slope else median(runs.map(run => scaled_rate(run, starting)))
@@ -116,7 +116,7 @@ fn fit_all(runs: [Run], starting: Loss) -> Fit {
   Fit {
     loss: Loss { setup, running_percent: Percent.units(rate) },
     basis: if slope is none { :scaled } else { :fitted },
-    runs: runs.size,
+    runs,
   }
 }
 

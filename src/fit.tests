@@ -1,3 +1,5 @@
+import ./margin { Safety, margin_of }
+
 const guess = Loss { setup: 100, running_percent: 2 }
 const no_loss = Loss { setup: 0, running_percent: 0 }
 
@@ -65,7 +67,7 @@ test "if the longer runs spoiled less, the starting loss is scaled" {
 }
 
 fn runs_fitted(runs: [(Int, Int)], starting: Loss = guess) -> Int {
-  fit(runs.map(((good, spoiled)) => Run { good, spoiled }), starting).runs
+  fit(runs.map(((good, spoiled)) => Run { good, spoiled }), starting).runs.size
 }
 
 test "a score is out of whole pieces, rounded up" {
@@ -109,8 +111,13 @@ test "runs that are on a line give that line back" (
   expect fit_of(runs) == (setup, Percent.units(percent * 10_000), :fitted)
 }
 
-test "the order of the runs doesn't matter, whatever their sizes" (runs: List<Run>) {
-  expect fit(runs, guess) == fit(runs.reversed(), guess)
+test "the order of the runs doesn't matter, whatever their sizes" (
+  runs: List<Run>,
+  safety: Safety,
+) {
+  (forward, backward) = (fit(runs, guess), fit(runs.reversed(), guess))
+  expect margin_of(forward, safety) == margin_of(backward, safety)
+  expect forward == Fit { ..backward, runs: backward.runs.reversed() }
 }
 
 type StartingSetup = Int where 0 <= it <= 1_000_000
@@ -145,7 +152,7 @@ test "ordinary runs are all learned from, and a wreck of any size changes nothin
 ) {
   ordinary = (more + first_two).map(run => starting.run(run))
   before = fit(ordinary, starting.loss())
-  expect before.runs == ordinary.size
+  expect before.runs == ordinary
 
   wreck = Run { good, spoiled: 4 * starting.expects(good) + extra }
   for at in 0..=ordinary.size {

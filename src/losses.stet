@@ -1,11 +1,13 @@
 // The loss to expect of each machine on each paper, and the runs that it's learned from.
 import error
+import json { Json }
 import sql { Row }
 import server/db { Tx }
 import ./access { Machine }
-import ./fit { Fit, Total }
+import ./fit { Basis, Fit, Total }
 import ./layout { Pairing }
 import ./loss { Loss }
+import ./margin { Safety, margin_of }
 import ./progress { Progress }
 
 // Machines wear and get serviced, so only this many of the latest runs count.
@@ -13,11 +15,24 @@ const recent_runs = 30
 
 pub type Losses { by_pairing: Map<Pairing, Fit> }
 
-pub fn Losses.fit_of(self, pairing: Pairing) -> Fit {
+fn Losses.fit_of(self, pairing: Pairing) -> read Fit {
   @by_pairing.get(pairing) else panic("the losses were loaded for this layout")
 }
 
 pub fn Losses.of(self, pairing: Pairing) -> Loss { @fit_of(pairing).loss }
+
+// What callers are shown of a loss.
+pub data LossView is Json { loss: Loss, basis: Basis, runs: Int, margin_percent: Int }
+
+pub fn Losses.view(self, pairing: Pairing, safety: Safety) -> LossView {
+  fitted = @fit_of(pairing)
+  LossView {
+    loss: fitted.loss,
+    basis: fitted.basis,
+    runs: fitted.runs.size,
+    margin_percent: margin_of(fitted, safety),
+  }
+}
 
 // Fails with 422 if a machine or a paper doesn't exist.
 pub fn load(edit tx: Tx, wanted: Set<Pairing>) -> Losses {

@@ -8,9 +8,10 @@ import server/db { Schema }
 import server/request_search
 import server/scenarios { Reply, TestClient, anonymous, as_user }
 import server/test_db
-import ./fit { Fit }
+import ./fit
 import ./layout { Layout, Pairing }
 import ./loss { Loss }
+import ./losses { LossView }
 import ./model
 
 with scenarios
@@ -891,6 +892,58 @@ test "the list of running jobs has each one's warnings" {
   })
 }
 
+// ## Safety
+
+fn margin_at(safety: Int) -> Int {
+  admin().get("/machines/1/losses/1?safety={safety}").int_at("margin_percent")
+}
+
+fn is_bad_safety(reply: Reply) -> Bool {
+  reply.status() == 400 and reply.text_at("field") == "safety"
+}
+
+test "a safety is a whole number from 0 to 100" {
+  with_shop(() => {
+    for safety in ["-1", "101", "90.5", "null", "true", "", "99999999999999999999"] {
+      expect is_bad_safety(admin().get("/machines/1/losses/1?safety={safety}"))
+    }
+  })
+}
+
+test "a margin is at least 25 until there are five runs, and then covers enough of them" {
+  with_shop(() => {
+    expect admin().get("/machines/1/losses/1").int_at("margin_percent") == 0
+    expect [0, 1, 100].map(margin_at) == [0, 25, 25]
+    for spoiled in [108, 114, 120, 132] { print_flyers(1000, spoiled) }
+    expect [60, 100].map(margin_at) == [25, 25]
+
+    print_flyers(1000, 143)
+    expect loss_of(1, 1) == "100, 2.0000, scaled, 5"
+    expect [60, 61, 80, 81, 100].map(margin_at) == [0, 10, 10, 20, 20]
+    expect admin().get("/machines/1/losses/1?safety=100").body
+      == `{"loss":{"setup":100,"running_percent":2.0000},"basis":"scaled","runs":5,`
+        + `"margin_percent":20}`
+  })
+}
+
+test "a margin leaves out a wreck, and allows for bad runs that are learned from" {
+  with_shop(() => {
+    for spoiled in [108, 114, 120, 132, 143, 600] { print_flyers(1000, spoiled) }
+    expect margin_at(100) == 20
+
+    print_flyers(1000, 500)
+    expect loss_of(1, 1) == "110, 2.2000, scaled, 7"
+    expect [70, 80, 100].map(margin_at) == [9, 279, 355]
+  })
+}
+
+test "a wreck isn't one of the five runs that a margin needs" {
+  with_shop(() => {
+    for spoiled in [120, 120, 120, 120, 600] { print_flyers(1000, spoiled) }
+    expect margin_at(100) == 25
+  })
+}
+
 // ## The server against a model
 
 // An entry as the server lists it.
@@ -982,7 +1035,13 @@ fn expect_server_to_follow(ledgers: [Ledger]) {
   for pairing in jobs[0].machines.map(machine => machine.pairing) {
     fitted = fit.fit(runs.get(pairing) else [], starting_losses[pairing.machine_id - 1])
     shown = admin().get("/machines/{pairing.machine_id}/losses/{pairing.paper_id}")
-    expect json.decode<Fit>(shown.body) == fitted
+    expect json.decode<LossView>(shown.body) == LossView {
+      loss: fitted.loss,
+      basis: fitted.basis,
+      runs: fitted.runs.size,
+      margin_percent: 0,
+    }
+
     learned[pairing] = fitted.loss
   }
 

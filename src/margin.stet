@@ -1,0 +1,51 @@
+// How much more than its fitted loss to allow a machine, which is learned from how its runs vary.
+import ./fit { Fit, Run, allowance }
+import ./loss { Count, Loss }
+
+// The percentage of a machine's runs to allow for.
+pub type Safety = Int where 0 <= it <= 100
+
+// Fewer runs than this say too little about how they vary, so their margin has a floor.
+const enough_runs = 5
+const least_margin_of_few = 25
+
+// Returns a whole percentage.
+pub fn margin_of(fitted: Fit, safety: Safety) -> Count {
+  spec least = if fitted.runs.size < 5 { 25 } else { 0 }
+
+  // It's the smallest that covers enough of the runs.
+  claim if safety == 0 or (fitted.loss.setup == 0 and fitted.loss.running_percent == 0) {
+    result == 0
+  } else {
+    every margin: Count {
+      (margin >= least and covers_enough(margin, fitted, safety)) == (margin >= result)
+    }
+  }
+
+  if safety == 0 or (fitted.loss.setup == 0 and fitted.loss.millionths() == 0) { return 0 }
+
+  overruns = fitted.runs.map(run => overrun(run, fitted.loss)).sorted()
+  to_cover = (overruns.size * safety).ceil_div(100)
+  learned = if to_cover == 0 { 0 } else { overruns[to_cover - 1] }
+  if overruns.size < enough_runs { max(learned, least_margin_of_few) } else { learned }
+}
+
+spec fn covers_enough(margin: Int, fitted: Fit, safety: Int) -> Bool {
+  fitted.runs.count(run => covers(margin, run, fitted.loss)) * 100 >= fitted.runs.size * safety
+}
+
+// The run spoiled at most `margin` percent more than the whole pieces that the loss expects.
+spec fn covers(margin: Int, run: Run, loss: Loss) -> Bool {
+  run.spoiled * 100 <= allowance(run, loss) * (100 + margin)
+}
+
+// Returns the smallest margin that covers the run.
+fn overrun(run: Run, loss: Loss) -> Count {
+  require loss.setup > 0 or loss.millionths() > 0
+
+  claim every margin: Count { covers(margin, run, loss) == (margin >= result) }
+
+  // A loss that expects too many to count expects more than any run spoiled.
+  expected = loss.spoiled(run.good) else return 0
+  max((run.spoiled * 100).ceil_div(expected) - 100, 0)
+}
