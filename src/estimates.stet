@@ -11,12 +11,18 @@ import ./layout {
 }
 import ./line { Plan }
 import ./losses { LossView, Losses }
+import ./margin { Safety }
 
 pub fn add_routes(edit router: http.Router<Text>) { router.query("POST /estimates", estimate) }
 
-// Plans an order from scratch, or fails with 422 if it can't be made.
-pub fn plan_order(layout: Layout, quantity: Quantity, expected: Losses) -> BookPlan {
-  spec made = book_of(layout, expected)
+// Plans an order from scratch with the safe losses, or fails with 422 if it can't be made.
+pub fn plan_order(
+  layout: Layout,
+  quantity: Quantity,
+  safety: Safety,
+  expected: Losses,
+) -> BookPlan {
+  spec made = book_of(layout, safety, expected)
 
   // An order is refused for these two reasons, and for no other.
   claim fails
@@ -37,8 +43,13 @@ pub fn plan_order(layout: Layout, quantity: Quantity, expected: Losses) -> BookP
     )
   }
 
-  proof allowed_sheets_can_be_counted(made, layout, pairing => expected.of(pairing), quantity)
-  plan = book_of(layout, expected).plan(quantity)
+  proof allowed_sheets_can_be_counted(
+    made,
+    layout,
+    pairing => expected.safe(pairing, safety),
+    quantity,
+  )
+  plan = book_of(layout, safety, expected).plan(quantity)
   if plan is some(found) and found.sections.all(section => section.supply <= max_amount) {
     return found
   }
@@ -46,13 +57,13 @@ pub fn plan_order(layout: Layout, quantity: Quantity, expected: Losses) -> BookP
   fail error.new(422, "A section would need over {max_amount} sheets.", code: "too_many_sheets")
 }
 
-fn book_of(layout: Layout, expected: Losses) -> Book {
-  claim is_unstarted(result, layout, pairing => expected.of(pairing))
+fn book_of(layout: Layout, safety: Safety, expected: Losses) -> Book {
+  claim is_unstarted(result, layout, pairing => expected.safe(pairing, safety))
 
-  layout.book(pairing => expected.of(pairing))
+  layout.book(pairing => expected.safe(pairing, safety))
 }
 
-data Order is Json { quantity: Quantity, layout: Flat<Layout> }
+data Order is Json { quantity: Quantity, safety: Safety = 0, layout: Flat<Layout> }
 
 data Estimate is Json {
   papers: List<PaperEstimate>,
@@ -60,38 +71,63 @@ data Estimate is Json {
   binding: List<StepEstimate>,
 }
 
-data PaperEstimate { paper_id: Int, sheets: Int }
-data SectionEstimate { name: Text, paper_id: Int, sheets: Int, steps: List<StepEstimate> }
+// `spare` is how many of the sheets are beyond what safety 0 would give.
+data PaperEstimate { paper_id: Int, sheets: Int, spare: Int }
+
+data SectionEstimate {
+  name: Text,
+  paper_id: Int,
+  sheets: Int,
+  spare: Int,
+  steps: List<StepEstimate>,
+}
+
 data StepEstimate { machine_id: Int, good: Int, spoiled: Int, loss: Flat<LossView> }
 
 fn estimate(_: SignedIn<Text>, edit tx: Tx, order: Order) -> Estimate {
-  // The reply shows the plan for this very order, with the losses that were just read.
-  claim before plan_order(planned, quantity, used) {
+  // The reply shows the plans for this very order, with the losses that were just read.
+  claim before plan_order(planned, quantity, _, used) {
     planned == order.layout.value
       and quantity == order.quantity
       and last losses.load returned loaded
       and identical(loaded, used)
   }
 
-  claim before show_plan(shown, plan, _) {
-    shown == order.layout.value and last plan_order returned planned and planned == plan
+  claim before show_plan(shown, plan, ordinary, safety, _) {
+    shown == order.layout.value
+      and safety == order.safety
+      and (any plan_order(safety: used) returned planned { used == safety and planned == plan })
+      and (any plan_order(safety: used) returned planned { used == 0 and planned == ordinary })
   }
 
   claim if succeeds { last show_plan returned shown and shown == result }
 
   layout = order.layout.value
   expected = losses.load(edit tx, layout.pairings())
-  show_plan(layout, plan_order(layout, order.quantity, expected), expected)
+  plan = plan_order(layout, order.quantity, order.safety, expected)
+  ordinary = plan_order(layout, order.quantity, 0, expected)
+  show_plan(layout, plan, ordinary, order.safety, expected)
 }
 
-fn show_plan(layout: Layout, plan: BookPlan, expected: Losses) -> Estimate {
+fn show_plan(
+  layout: Layout,
+  plan: BookPlan,
+  ordinary: BookPlan,
+  safety: Safety,
+  expected: Losses,
+) -> Estimate {
   claim shows_passes(result.binding, layout.binding_steps(), plan.binding)
   claim result.sections.size == layout.sections.size and every at, section in layout.sections {
     plan.sections.get(at) is some(planned) and shows_section(result.sections[at], section, planned)
   }
 
+  claim every at, section in result.sections {
+    ordinary.sections.get(at) is some(planned) and section.spare == section.sheets - planned.supply
+  }
+
   // Each paper's sheets are those of its sections, and no sheet is left out or listed twice.
   claim every paper in result.papers { paper.sheets == sheets_on(paper.paper_id, result.sections) }
+  claim every paper in result.papers { paper.spare == spare_on(paper.paper_id, result.sections) }
   claim result.papers.sum(paper => paper.sheets) == result.sections.sum(section => section.sheets)
   claim every at, paper in result.papers {
     every earlier in 0..at { result.papers[earlier].paper_id != paper.paper_id }
@@ -106,27 +142,45 @@ fn show_plan(layout: Layout, plan: BookPlan, expected: Losses) -> Estimate {
     invariant by_paper.values().sum() == sections.sum(shown => shown.sheets)
 
     sheets = plan.sections[at].supply
-    steps = show_steps(section.steps, section.paper_id, plan.sections[at], expected)
-    sections.push(SectionEstimate { name: section.name, paper_id: section.paper_id, sheets, steps })
+    spare = sheets - ordinary.sections[at].supply
+    steps = show_steps(section.steps, section.paper_id, plan.sections[at], safety, expected)
+    sections.push(SectionEstimate {
+      name: section.name,
+      paper_id: section.paper_id,
+      sheets,
+      spare,
+      steps,
+    })
+
     by_paper.get_or_insert(section.paper_id, 0) += sheets
   }
 
   Estimate {
-    papers: by_paper.map((paper_id, sheets) => PaperEstimate { paper_id, sheets }),
+    papers: by_paper.map((paper_id, sheets) => PaperEstimate {
+      paper_id,
+      sheets,
+      spare: sections.sum(shown => if shown.paper_id == paper_id { shown.spare } else { 0 }),
+    }),
     sections,
     binding: match layout.binding {
-      some(binding) => show_steps(binding.steps, binding.paper_id, plan.binding, expected)
+      some(binding) => show_steps(binding.steps, binding.paper_id, plan.binding, safety, expected)
       none => []
     },
   }
 }
 
-fn show_steps(steps: [Step], paper_id: Int, plan: Plan, expected: Losses) -> List<StepEstimate> {
+fn show_steps(
+  steps: [Step],
+  paper_id: Int,
+  plan: Plan,
+  safety: Safety,
+  expected: Losses,
+) -> List<StepEstimate> {
   List.filled_by(steps.size, at => StepEstimate {
     machine_id: steps[at].machine_id,
     good: plan.passes[at].good,
     spoiled: plan.passes[at].spoiled,
-    loss: Flat(expected.view(Pairing { machine_id: steps[at].machine_id, paper_id }, 0)),
+    loss: Flat(expected.view(Pairing { machine_id: steps[at].machine_id, paper_id }, safety)),
   })
 }
 
@@ -148,4 +202,8 @@ spec fn shows_passes(shown: [StepEstimate], steps: [Step], plan: Plan) -> Bool {
 
 spec fn sheets_on(paper_id: Int, sections: [SectionEstimate]) -> Int {
   sections.sum(section => if section.paper_id == paper_id { section.sheets } else { 0 })
+}
+
+spec fn spare_on(paper_id: Int, sections: [SectionEstimate]) -> Int {
+  sections.filter(section => section.paper_id == paper_id).sum(section => section.spare)
 }

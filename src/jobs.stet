@@ -29,7 +29,7 @@ data NewJob is Json { name: Name, quantity: Quantity, layout: Flat<Layout> }
 fn start_job(estimator: Estimator, edit tx: Tx, new: NewJob) -> Created<JobView> {
   layout = new.layout.value
   expected = losses.load(edit tx, layout.pairings())
-  plan = estimates.plan_order(layout, new.quantity, expected)
+  plan = estimates.plan_order(layout, new.quantity, 0, expected)
 
   job = row.required(tx.execute_one<Job>("""
     insert into {access.jobs()} (name, quantity, layout)

@@ -15,6 +15,25 @@ pub data Loss is Json, Row { setup: Count, running_percent: Rate }
 
 pub fn Loss.millionths(self) -> Count { @running_percent.units }
 
+// Returns the loss with both parts raised by `percent`.
+pub fn Loss.raised(self, percent: Count) -> Loss {
+  // Each is rounded up: the setup to a whole piece, and the running loss to four places.
+  claim (result.setup - 1) * 100 < @setup * (100 + percent) <= result.setup * 100
+  claim (result.millionths() - 1) * 100
+    < @millionths() * (100 + percent)
+    <= result.millionths() * 100
+
+  Loss {
+    setup: raise(@setup, percent),
+    running_percent: Percent.units(raise(@millionths(), percent)),
+  }
+}
+
+fn raise(amount: Count, percent: Count) -> Count {
+  amount.mul_div(100 + percent, 100, :ceiling)
+    else panic("a margin takes a loss at most a quarter past all that a run spoiled")
+}
+
 // Part of one piece, in millionths.
 pub type Fraction = Int where 0 <= it < whole
 
@@ -74,3 +93,6 @@ expect Loss { setup: 100, running_percent: 2.5 }.good(1125) == 1000
 expect Loss { setup: 100, running_percent: 2.5 }.good(1126) == 1000
 expect Loss { setup: 100, running_percent: 2.5 }.good(99) == 0
 expect Loss { setup: 1, running_percent: 100 }.spoiled(Int.max_value()) is none
+
+expect Loss { setup: 10, running_percent: 1.0001 }.raised(21)
+  == Loss { setup: 13, running_percent: 1.2102 }

@@ -21,6 +21,11 @@ fn Losses.fit_of(self, pairing: Pairing) -> read Fit {
 
 pub fn Losses.of(self, pairing: Pairing) -> Loss { @fit_of(pairing).loss }
 
+pub fn Losses.safe(self, pairing: Pairing, safety: Safety) -> Loss {
+  fitted = @fit_of(pairing)
+  fitted.loss.raised(margin_of(fitted, safety))
+}
+
 // What callers are shown of a loss.
 pub data LossView is Json { loss: Loss, basis: Basis, runs: Int, margin_percent: Int }
 

@@ -144,10 +144,11 @@ test "an estimate works back through the binder, the folder, the cut and the pre
     expect reply.int_at("sections.1.steps.1.good") == 2040
     expect reply.int_at("sections.1.steps.0.good") == 2040 + 20 + 21
     expect reply.int_at("sections.1.sheets") == 2081 + 100 + 42
-    expect reply.json_at("papers") == `[{"paper_id":1,"sheets":361},{"paper_id":2,"sheets":2223}]`
+    expect reply.json_at("papers")
+      == `[{"paper_id":1,"sheets":361,"spare":0},{"paper_id":2,"sheets":2223,"spare":0}]`
 
     one_paper = booklet.replace(`"paper_id": 1`, `"paper_id": 2`)
-    expect estimate(1000, one_paper).json_at("papers") == `[{"paper_id":2,"sheets":2584}]`
+    expect estimate(1000, one_paper).json_at("papers") == `[{"paper_id":2,"sheets":2584,"spare":0}]`
     expect estimate(1, flyer).int_at("sections.0.sheets") == 102
   })
 }
@@ -898,15 +899,25 @@ fn margin_at(safety: Int) -> Int {
   admin().get("/machines/1/losses/1?safety={safety}").int_at("margin_percent")
 }
 
+fn at_safety(safety: Int, made_as: Str) -> Text { "\"safety\": {safety}, {made_as}" }
+
+fn sheets_at(safety: Int) -> Int {
+  estimate(1000, at_safety(safety, flyer)).int_at("sections.0.sheets")
+}
+
 fn is_bad_safety(reply: Reply) -> Bool {
   reply.status() == 400 and reply.text_at("field") == "safety"
 }
 
 test "a safety is a whole number from 0 to 100" {
   with_shop(() => {
-    for safety in ["-1", "101", "90.5", "null", "true", "", "99999999999999999999"] {
-      expect is_bad_safety(admin().get("/machines/1/losses/1?safety={safety}"))
+    for safety in ["-1", "101", "90.5", "null", "true", `"90"`, "99999999999999999999"] {
+      made_as = "\"safety\": {safety}, {flyer}"
+      expect is_bad_safety(admin().get("/machines/1/losses/1?safety={safety.percent_encode()}"))
+      expect is_bad_safety(estimate(1000, made_as))
     }
+
+    expect is_bad_safety(admin().get("/machines/1/losses/1?safety="))
   })
 }
 
@@ -920,6 +931,7 @@ test "a margin is at least 25 until there are five runs, and then covers enough 
     print_flyers(1000, 143)
     expect loss_of(1, 1) == "100, 2.0000, scaled, 5"
     expect [60, 61, 80, 81, 100].map(margin_at) == [0, 10, 10, 20, 20]
+    expect [60, 61, 80, 81, 100].map(sheets_at) == [1120, 1132, 1132, 1144, 1144]
     expect admin().get("/machines/1/losses/1?safety=100").body
       == `{"loss":{"setup":100,"running_percent":2.0000},"basis":"scaled","runs":5,`
         + `"margin_percent":20}`
@@ -934,6 +946,7 @@ test "a margin leaves out a wreck, and allows for bad runs that are learned from
     print_flyers(1000, 500)
     expect loss_of(1, 1) == "110, 2.2000, scaled, 7"
     expect [70, 80, 100].map(margin_at) == [9, 279, 355]
+    expect [70, 80, 100].map(sheets_at) == [1144, 1501, 1602]
   })
 }
 
@@ -941,6 +954,53 @@ test "a wreck isn't one of the five runs that a margin needs" {
   with_shop(() => {
     for spoiled in [120, 120, 120, 120, 600] { print_flyers(1000, spoiled) }
     expect margin_at(100) == 25
+  })
+}
+
+test "an estimate uses the safe loss, and shows the ordinary one beside its margin" {
+  with_shop(() => {
+    ordinary = estimate(1000, flyer)
+    expect ordinary.json_at("papers") == `[{"paper_id":1,"sheets":1120,"spare":0}]`
+    expect ordinary.int_at("sections.0.spare") == 0
+    expect ordinary.int_at("sections.0.steps.0.margin_percent") == 0
+    expect estimate(1000, at_safety(0, flyer)).body == ordinary.body
+
+    expect estimate(1000, at_safety(each(1, 90), flyer)).json_at("sections.0")
+      == `{"name":"flyer","paper_id":1,"sheets":1150,"spare":30,"steps":[{"machine_id":1,`
+        + `"good":1000,"spoiled":150,"loss":{"setup":100,"running_percent":2.0000},`
+        + `"basis":"starting","runs":0,"margin_percent":25}]}`
+  })
+}
+
+test "the limit on a section's sheets counts its spare ones" {
+  with_shop(() => {
+    expect estimate(98_000_000, at_safety(0, flyer)).int_at("sections.0.sheets") == 99_960_100
+    refused = estimate(98_000_000, at_safety(90, flyer))
+    expect refused.status() == 422 and refused.text_at("code") == "too_many_sheets"
+  })
+}
+
+test "a press that spoils nothing needs no spare sheets" {
+  with_shop(() => {
+    _ = admin().put("/machines/1", machine_json("Press", 0, "0"))
+    reply = estimate(1000, at_safety(100, flyer))
+    expect reply.int_at("sections.0.sheets") == 1000
+    expect reply.int_at("sections.0.steps.0.margin_percent") == 0
+  })
+}
+
+test "a book's spare sheets allow for the binding too, and add up by paper" {
+  with_shop(() => {
+    reply = estimate(1000, at_safety(90, booklet))
+    expect reply.json_at("papers")
+      == `[{"paper_id":1,"sheets":389,"spare":28},{"paper_id":2,"sheets":2281,"spare":58}]`
+    expect reply.int_at("sections.0.spare") == 28 and reply.int_at("sections.1.spare") == 58
+    expect reply.int_at("binding.0.spoiled") == 26
+    expect reply.int_at("binding.0.margin_percent") == 25
+
+    one_paper = booklet.replace(`"paper_id": 1`, `"paper_id": 2`)
+    expect estimate(1000, at_safety(90, one_paper)).json_at("papers")
+      == `[{"paper_id":2,"sheets":2670,"spare":86}]`
   })
 }
 

@@ -34,6 +34,19 @@ test "a loss of nothing has no margin, whatever some runs spoiled" {
   expect margin_of(fitted_as(Loss { setup: 0, running_percent: 0 }, runs), 100) == 0
 }
 
+// A job's 20,000 entries can each have 100,000,000 pieces.
+const most = 2_000_000_000_000
+
+test "the worst runs that a job can have give a safe loss that can be counted" {
+  usual = Run { good: each(1, most), spoiled: each(1, most) }
+  bad = Run { good: each(1, most), spoiled: most }
+  starting =
+    each(press, Loss { setup: 0, running_percent: 100 }, Loss { setup: 0, running_percent: 0 })
+  fitted = fit.fit(List.filled(each(0, 3), usual) + [bad, bad], starting)
+  safe = fitted.loss.raised(margin_of(fitted, 100))
+  expect safe.setup >= fitted.loss.setup and safe.running_percent >= fitted.loss.running_percent
+}
+
 type Small = Int where 0 <= it <= 60
 type Length = Int where 1 <= it <= 200
 
