@@ -97,5 +97,9 @@ pub Migrations is db.Schema {
         create index job_by_closed on job (is_closed, id)
         """,
     ),
+    db.step(
+      "add_safety",
+      "alter table job add safety bigint not null default 0 check (safety between 0 and 100)",
+    ),
   ]
 }

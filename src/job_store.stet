@@ -8,6 +8,7 @@ import server/row
 import server/row_ids { Id }
 import ./access { Jobs }
 import ./layout { Layout, Quantity }
+import ./margin { Safety }
 import ./progress { Amount, Entry, Event, Progress }
 import ./track { NotEnough }
 
@@ -15,6 +16,7 @@ pub data Job is Row {
   id: Id<Jobs>,
   name: Text,
   quantity: Quantity,
+  safety: Safety,
   layout: json.AsText<Layout>,
   is_closed: Bool,
 }

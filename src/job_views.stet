@@ -19,6 +19,7 @@ pub data Outlook is Json {
   id: Id<Jobs>,
   name: Text,
   quantity: Int,
+  safety: Int,
   status: Status,
   finished: Int,
   expected: Int,
@@ -30,6 +31,7 @@ pub Outlook is row_ids.Searchable { skip shortages }
 
 pub fn outlook(job: Job, progress: Progress, losses: Losses) -> Outlook {
   claim result.id == job.id and result.name == job.name and result.quantity == job.quantity
+  claim result.safety == job.safety
   claim result.finished == progress.floor.finished()
   claim if job.is_closed { result.expected == result.finished }
   claim (result.status is :closed) == job.is_closed
@@ -51,6 +53,7 @@ pub fn outlook(job: Job, progress: Progress, losses: Losses) -> Outlook {
     id: job.id,
     name: job.name,
     quantity: job.quantity,
+    safety: job.safety,
     status: :closed,
     finished,
     expected: finished,

@@ -13,6 +13,7 @@ import ./job_store { Job, Paper }
 import ./job_views { JobView, Outlook }
 import ./layout { Layout, Quantity }
 import ./losses
+import ./margin { Safety }
 import ./names { Name }
 
 pub fn add_routes(edit router: http.Router<Text>) {
@@ -23,17 +24,17 @@ pub fn add_routes(edit router: http.Router<Text>) {
   router.change("POST /jobs/:id/reopen", reopen_job)
 }
 
-data NewJob is Json { name: Name, quantity: Quantity, layout: Flat<Layout> }
+data NewJob is Json { name: Name, quantity: Quantity, safety: Safety = 0, layout: Flat<Layout> }
 
 // Each section is issued the sheets that an estimate would give.
 fn start_job(estimator: Estimator, edit tx: Tx, new: NewJob) -> Created<JobView> {
   layout = new.layout.value
   expected = losses.load(edit tx, layout.pairings())
-  plan = estimates.plan_order(layout, new.quantity, 0, expected)
+  plan = estimates.plan_order(layout, new.quantity, new.safety, expected)
 
   job = row.required(tx.execute_one<Job>("""
-    insert into {access.jobs()} (name, quantity, layout)
-    values ({new.name}, {new.quantity}, {json.AsText(layout)}) returning *
+    insert into {access.jobs()} (name, quantity, safety, layout)
+    values ({new.name}, {new.quantity}, {new.safety}, {json.AsText(layout)}) returning *
     """))
 
   for at, section in layout.sections {

@@ -915,6 +915,7 @@ test "a safety is a whole number from 0 to 100" {
       made_as = "\"safety\": {safety}, {flyer}"
       expect is_bad_safety(admin().get("/machines/1/losses/1?safety={safety.percent_encode()}"))
       expect is_bad_safety(estimate(1000, made_as))
+      expect is_bad_safety(admin().post("/jobs", job_json(1000, made_as)))
     }
 
     expect is_bad_safety(admin().get("/machines/1/losses/1?safety="))
@@ -977,6 +978,7 @@ test "the limit on a section's sheets counts its spare ones" {
     expect estimate(98_000_000, at_safety(0, flyer)).int_at("sections.0.sheets") == 99_960_100
     refused = estimate(98_000_000, at_safety(90, flyer))
     expect refused.status() == 422 and refused.text_at("code") == "too_many_sheets"
+    expect admin().post("/jobs", job_json(98_000_000, at_safety(90, flyer))).body == refused.body
   })
 }
 
@@ -1001,6 +1003,18 @@ test "a book's spare sheets allow for the binding too, and add up by paper" {
     one_paper = booklet.replace(`"paper_id": 1`, `"paper_id": 2`)
     expect estimate(1000, at_safety(90, one_paper)).json_at("papers")
       == `[{"paper_id":2,"sheets":2670,"spare":86}]`
+  })
+}
+
+test "a job is issued its spare sheets and keeps its safety, but is forecast by the ordinary losses" {
+  with_shop(() => {
+    job = admin().get("/jobs/{start_job(1000, at_safety(90, booklet))}")
+    expect job.int_at("sections.0.sheets") == 389 and job.int_at("sections.1.sheets") == 2281
+    expect job.text_at("status") == "enough" and job.int_at("safety") == 90
+
+    flyers = admin().get("/jobs/{start_job(1000, at_safety(90, flyer))}")
+    expect flyers.int_at("expected") == (1150 - 100) * 100 / 102
+    expect admin().get("/jobs/{start_job(1000, flyer)}").int_at("safety") == 0
   })
 }
 
