@@ -131,6 +131,70 @@ pub fn Book.shortages(self, quantity: Count) -> List<Shortage> {
   shortages
 }
 
+// Its fields are as in a Shortage.
+pub data TopUp { section: Size, sheets: Count? }
+
+// `safe` is this book as it's forecast with the safe losses. That can need fewer sheets, since an
+// open run is only rounded up once by a loss that it has matched exactly.
+pub fn Book.top_ups(self, safe: Book, quantity: Count) -> List<TopUp> {
+  require safe.sections.size == @sections.size
+
+  // Each section that falls short by either forecast is named, and no other is.
+  claim every at in 0..@sections.size {
+    result.any(top_up => top_up.section == at) == not is_enough_by_both(self, safe, at, 0, quantity)
+  }
+
+  claim every top_up in result {
+    is_top_up(top_up.sheets, self, safe, top_up.section, quantity)
+  }
+
+  claim every at in 1..result.size { result[at - 1].section < result[at].section }
+
+  var top_ups = List<TopUp>()
+  for at, section in @sections {
+    enough_for = min(section.enough_for(@binding), safe.sections[at].enough_for(safe.binding))
+    if enough_for >= quantity { continue }
+    top_ups.push(TopUp { section: at, sheets: @larger_reprint(safe, at, quantity) })
+  }
+
+  top_ups
+}
+
+fn Book.larger_reprint(self, other: Book, at: Size, quantity: Count) -> Count? {
+  max(
+    try @sections[at].reprint(@binding, quantity),
+    try other.sections[at].reprint(other.binding, quantity),
+  )
+}
+
+// Whether the section at `at` fills the order by both forecasts, if it's given `sheets` more.
+pub spec fn is_enough_by_both(
+  ordinary: Book,
+  safe: Book,
+  at: Int,
+  sheets: Int,
+  quantity: Int,
+) -> Bool {
+  ordinary.sections.get(at) is some(section)
+    and safe.sections.get(at) is some(safe_section)
+    and books_from(section, ordinary.binding, sheets) >= quantity
+    and books_from(safe_section, safe.binding, sheets) >= quantity
+}
+
+// The section needs paper, and `needed` is the fewest sheets that make it enough by both forecasts.
+pub spec fn is_top_up(needed: Int?, ordinary: Book, safe: Book, at: Int, quantity: Int) -> Bool {
+  ordinary.sections.get(at) is some(section)
+    and safe.sections.get(at) is some(safe_section)
+    and not is_enough_by_both(ordinary, safe, at, 0, quantity)
+    and match needed {
+      some(least) => every sheets: Count {
+        is_enough_by_both(ordinary, safe, at, sheets, quantity) == (sheets >= least)
+      }
+      none => is_uncountable(section, ordinary.binding, quantity)
+        or is_uncountable(safe_section, safe.binding, quantity)
+    }
+}
+
 // The binding's passes make the books, and each section's make its share of the binding's sets.
 pub spec fn has_right_passes(plan: BookPlan, book: Book, quantity: Int) -> Bool {
   makes(plan.binding, book.binding, quantity)

@@ -3,16 +3,20 @@ import format { Flat }
 import json { Json }
 import server/row_ids { Id }
 import ./access { Jobs }
-import ./book { Book, Section, books_from, is_least, is_uncountable }
+import ./book { Book, Section, books_from, is_enough_by_both, is_least, is_top_up, is_uncountable }
 import ./job_store { Job }
 import ./line { Line }
 import ./losses { Losses }
+import ./margin { Safety }
 import ./progress { Progress, has_losses_to_come, has_pieces_of }
 
 type Status = enough | short | complete | closed
 
 data Shortage { section: Text, sheets: Int?, enough_for: Int }
 Shortage is Json { writes_null = true }
+
+data TopUp { section: Text, sheets: Int? }
+TopUp is Json { writes_null = true }
 
 // Whether a job will finish. `expected` is how many books it comes to with no more paper.
 pub data Outlook is Json {
@@ -24,10 +28,14 @@ pub data Outlook is Json {
   finished: Int,
   expected: Int,
   shortages: List<Shortage>,
+  top_ups: List<TopUp>,
 }
 
 // A section's name is part of its job's row.
-pub Outlook is row_ids.Searchable { skip shortages }
+pub Outlook is row_ids.Searchable {
+  skip shortages
+  skip top_ups
+}
 
 pub fn outlook(job: Job, progress: Progress, losses: Losses) -> Outlook {
   claim result.id == job.id and result.name == job.name and result.quantity == job.quantity
@@ -39,6 +47,17 @@ pub fn outlook(job: Job, progress: Progress, losses: Losses) -> Outlook {
   claim if not job.is_closed {
     result.expected == remaining_of(progress, losses).expected()
       and are_shortages_of(result.shortages, remaining_of(progress, losses), job)
+  }
+
+  claim if job.is_closed {
+    result.top_ups.is_empty()
+  } else {
+    are_top_ups_of(
+      result.top_ups,
+      remaining_of(progress, losses),
+      safe_remaining_of(progress, losses, job.safety),
+      job,
+    )
   }
 
   // No job falls short without a warning, and no job that's done is told to reprint.
@@ -58,6 +77,7 @@ pub fn outlook(job: Job, progress: Progress, losses: Losses) -> Outlook {
     finished,
     expected: finished,
     shortages: [],
+    top_ups: [],
   }
 
   if job.is_closed { return closed }
@@ -75,8 +95,14 @@ pub fn outlook(job: Job, progress: Progress, losses: Losses) -> Outlook {
     enough_for: shortage.enough_for,
   })
 
+  safe = safe_remaining_of(progress, losses, job.safety)
+  top_ups = remaining.top_ups(safe, job.quantity).map(top_up => TopUp {
+    section: job.layout.value.sections[top_up.section].name,
+    sheets: top_up.sheets,
+  })
+
   status = open_status(is_short: not shortages.is_empty(), is_done: finished >= job.quantity)
-  Outlook { ..closed, status, expected: remaining.expected(), shortages }
+  Outlook { ..closed, status, expected: remaining.expected(), shortages, top_ups }
 }
 
 fn remaining_of(progress: Progress, losses: Losses) -> Book {
@@ -84,6 +110,13 @@ fn remaining_of(progress: Progress, losses: Losses) -> Book {
   claim has_losses_to_come(result, progress, pairing => losses.of(pairing))
 
   progress.remaining(pairing => losses.of(pairing))
+}
+
+fn safe_remaining_of(progress: Progress, losses: Losses, safety: Safety) -> Book {
+  claim has_pieces_of(result, progress.floor)
+  claim has_losses_to_come(result, progress, pairing => losses.safe(pairing, safety))
+
+  progress.remaining(pairing => losses.safe(pairing, safety))
 }
 
 // Each section that falls short is named, and each warning has the figures of the section it names.
@@ -109,6 +142,22 @@ spec fn has_figures_of(shortage: Shortage, section: Section, binding: Line, quan
     and match shortage.sheets {
       some(sheets) => is_least(sheets, section, binding, quantity)
       none => is_uncountable(section, binding, quantity)
+    }
+}
+
+// Each section that falls short by either forecast is named, and each top-up has its own sheets.
+spec fn are_top_ups_of(top_ups: [TopUp], ordinary: Book, safe: Book, job: Job) -> Bool {
+  named = job.layout.value.sections
+  (every at in 0..ordinary.sections.size {
+    if not is_enough_by_both(ordinary, safe, at, 0, job.quantity) {
+      at < named.size and any top_up in top_ups { top_up.section == named[at].name }
+    }
+  })
+    and every top_up in top_ups {
+      any at, section in named {
+        top_up.section == section.name
+          and is_top_up(top_up.sheets, ordinary, safe, at, job.quantity)
+      }
     }
 }
 

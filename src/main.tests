@@ -438,9 +438,12 @@ test "a reprint that's too large to count doesn't hide another section's" {
     _ = report(job, text_press, 10_000_001, 100)
 
     // The folder's only run spoils ten million pieces for one good one.
-    expect report(job, folder, 1, 10_000_000, ends_run: true).json_at("job.shortages")
+    warned = report(job, folder, 1, 10_000_000, ends_run: true)
+    expect warned.json_at("job.shortages")
       == `[{"section":"cover","sheets":10,"enough_for":964},`
         + `{"section":"text","sheets":null,"enough_for":0}]`
+    expect warned.json_at("job.top_ups")
+      == `[{"section":"cover","sheets":10},{"section":"text","sheets":null}]`
   })
 }
 
@@ -1011,10 +1014,61 @@ test "a job is issued its spare sheets and keeps its safety, but is forecast by 
     job = admin().get("/jobs/{start_job(1000, at_safety(90, booklet))}")
     expect job.int_at("sections.0.sheets") == 389 and job.int_at("sections.1.sheets") == 2281
     expect job.text_at("status") == "enough" and job.int_at("safety") == 90
+    expect job.json_at("top_ups") == "[]"
 
     flyers = admin().get("/jobs/{start_job(1000, at_safety(90, flyer))}")
     expect flyers.int_at("expected") == (1150 - 100) * 100 / 102
     expect admin().get("/jobs/{start_job(1000, flyer)}").int_at("safety") == 0
+  })
+}
+
+// ## Top-ups
+
+// The status of a job of flyers after an entry, and the sheets of its shortage and its top-up.
+fn warnings_in(reply: Reply) -> (Text, List<Int>, List<Int>) {
+  (reply.text_at("job.status"), sheets_in(reply, "job.shortages"), sheets_in(reply, "job.top_ups"))
+}
+
+fn sheets_in(reply: Reply, list: Str) -> List<Int> {
+  List.filled_by(reply.int_at("{list}.size"), at => reply.int_at("{list}.{at}.sheets"))
+}
+
+test "a job can need a top-up without being short, and issuing it clears both" {
+  with_shop(() => {
+    job = start_job(1000, at_safety(90, flyer))
+    expect warnings_in(report(job, 1, 500, 139)) == ("enough", [], [2])
+
+    short = report(job, 1, 0, 6)
+    expect warnings_in(short) == ("short", [5], [8])
+    expect short.int_at("job.shortages.0.enough_for") == 995 and short.int_at("job.safety") == 90
+
+    expect warnings_in(issue(job, "flyer", 7)) == ("enough", [], [1])
+    expect warnings_in(issue(job, "flyer", 1)) == ("enough", [], [])
+  })
+}
+
+test "a top-up covers a shortage, even if there's enough by the safe loss" {
+  with_shop(() => {
+    _ = admin().put("/machines/1", machine_json("Press", 0, "2"))
+    job = start_job(50, at_safety(90, flyer))
+    expect admin().get("/jobs/{job}").int_at("sections.0.sheets") == 52
+    expect warnings_in(report(job, 1, 41, 2)) == ("short", [1], [1])
+    expect warnings_in(issue(job, "flyer", 1)) == ("enough", [], [])
+  })
+}
+
+test "a top-up can be too large to count in a job that isn't short" {
+  with_shop(() => {
+    printed_five_times = `{"machine_id": 1}, `.repeat(4) + `{"machine_id": 1}`
+    job = start_job(1000, at_safety(100, flyer.replace(`{"machine_id": 1}`, printed_five_times)))
+    for _ in 0..3 { print_flyers(100, 102) }
+    for _ in 0..2 {
+      _ = report(start_job(90_000_000, flyer), 1, 100, 90_000_000, ends_run: true)
+    }
+
+    shown = admin().get("/jobs/{job}")
+    expect shown.text_at("status") == "enough"
+    expect shown.json_at("top_ups") == `[{"section":"flyer","sheets":null}]`
   })
 }
 

@@ -197,6 +197,48 @@ fn Shop.books_after_reprint(self, take piles: model.Job, sheets: [(Size, Int)]) 
   piles.finish(pairing => @loss_of(pairing))
 }
 
+fn Shop.is_enough_by_both(
+  self,
+  safe: Shop,
+  piles: model.Job,
+  sheets: [(Size, Int)],
+  quantity: Count,
+) -> Bool {
+  @books_after_reprint(piles, sheets) >= quantity
+    and safe.books_after_reprint(piles, sheets) >= quantity
+}
+
+fn Shop.top_ups(self, safe: Shop, progress: Progress, quantity: Count) -> List<(Size, Int)> {
+  progress
+    .remaining(pairing => @loss_of(pairing))
+    .top_ups(progress.remaining(pairing => safe.loss_of(pairing)), quantity)
+    .map(top_up => (top_up.section, Int(top_up.sheets else panic("it's small"))))
+}
+
+// The top-ups finish the job in both shops, and a sheet less of any one doesn't. Issuing one clears
+// it and its section's shortage, and leaves the others.
+fn Shop.expect_right_top_ups(
+  self,
+  safe: Shop,
+  progress: Progress,
+  piles: model.Job,
+  quantity: Count,
+) {
+  top_ups = @top_ups(safe, progress, quantity)
+  expect @is_enough_by_both(safe, piles, top_ups, quantity)
+  for at, (section, sheets) in top_ups {
+    var fewer = copy top_ups
+    fewer[at].1 -= 1
+    expect sheets > 0 and not @is_enough_by_both(safe, piles, fewer, quantity)
+
+    var issued = copy progress
+    issued.apply(0, :paper(section, sheets))
+    expect @top_ups(safe, issued, quantity) == top_ups[..at] + top_ups[at + 1..]
+    shortages = issued.remaining(pairing => @loss_of(pairing)).shortages(quantity)
+    expect shortages.all(shortage => shortage.section != section)
+  }
+}
+
 fn Shop.expect_same_outlook(self, progress: Progress, piles: model.Job, quantity: Count) {
   for at, stop in progress.stops {
     expect progress.floor.waiting(stop.place) == piles.waiting(at)
@@ -224,6 +266,7 @@ type Turn = use(quarters: Quarters, spoiled: Small, ends_run: Bool) | overdraw |
 
 test "a job agrees with piles that are moved by hand" (
   shop: Shop,
+  safe_losses: [[DrawnLoss; 2]; 3],
   quantity: SmallOrder,
   turns: [Turn; 48],
 ) {
@@ -255,6 +298,7 @@ test "a job agrees with piles that are moved by hand" (
     }
 
     shop.expect_same_outlook(progress, piles, quantity)
+    shop.expect_right_top_ups(Shop { ..shop, losses: safe_losses }, progress, piles, quantity)
   }
 
   progress.end_open_runs()
