@@ -116,11 +116,7 @@ fn list_entries(
 }
 
 fn lock_to_add(edit tx: Tx, id: Int) -> Job {
-  job = job_store.lock(edit tx, id)
-  if job.is_closed {
-    fail error.conflict("The job is closed.", code: "job_closed")
-  }
-
+  job = job_store.lock_running(edit tx, id)
   if job_store.count_entries(edit tx, job) >= max_entries {
     fail error.conflict("A job can have {max_entries} entries.", code: "too_many_entries")
   }

@@ -25,6 +25,15 @@ pub data Job is Row {
 // the order that they were checked in.
 pub fn lock(edit tx: Tx, id: Int) -> Job { error.found(tx.find_for_update<Job>(access.jobs(), id)) }
 
+pub fn lock_running(edit tx: Tx, id: Int) -> Job {
+  job = lock(edit tx, id)
+  if job.is_closed {
+    fail error.conflict("The job is closed.", code: "job_closed")
+  }
+
+  job
+}
+
 // Blank sheets that were issued to a section, at the start or for a reprint.
 pub data Paper is Json { section: Text, sheets: Amount }
 

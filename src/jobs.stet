@@ -20,6 +20,7 @@ pub fn add_routes(edit router: http.Router<Text>) {
   router.change("POST /jobs", start_job)
   router.query("GET /jobs/:id", show_job)
   router.query("GET /jobs", list_jobs)
+  router.change("PUT /jobs/:id/safety", set_safety)
   router.change("POST /jobs/:id/close", close_job)
   router.change("POST /jobs/:id/reopen", reopen_job)
 }
@@ -47,6 +48,10 @@ fn start_job(estimator: Estimator, edit tx: Tx, new: NewJob) -> Created<JobView>
 
 fn show_job(_: SignedIn<Text>, edit tx: Tx, id: Int) -> JobView {
   job = error.found(tx.find<Job>(access.jobs(), id))
+  view_of(edit tx, job)
+}
+
+fn view_of(edit tx: Tx, job: Job) -> JobView {
   expected = losses.load(edit tx, job.layout.value.pairings())
   job_views.in_full(job, job_store.progress_of(edit tx, job), expected)
 }
@@ -68,6 +73,15 @@ fn list_jobs(
   }
 
   Page { items, next: page.next }
+}
+
+data NewSafety is Json { safety: Safety }
+
+fn set_safety(_: Estimator, edit tx: Tx, id: Int, new: NewSafety) -> JobView {
+  before = job_store.lock_running(edit tx, id)
+  job = Job { ..copy before, safety: new.safety }
+  tx.save(access.jobs(), before, job)
+  view_of(edit tx, job)
 }
 
 fn close_job(_: Estimator, edit tx: Tx, id: Int) { set_closed(edit tx, id, true) }

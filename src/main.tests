@@ -914,11 +914,13 @@ fn is_bad_safety(reply: Reply) -> Bool {
 
 test "a safety is a whole number from 0 to 100" {
   with_shop(() => {
+    job = start_job(1000, flyer)
     for safety in ["-1", "101", "90.5", "null", "true", `"90"`, "99999999999999999999"] {
       made_as = "\"safety\": {safety}, {flyer}"
       expect is_bad_safety(admin().get("/machines/1/losses/1?safety={safety.percent_encode()}"))
       expect is_bad_safety(estimate(1000, made_as))
       expect is_bad_safety(admin().post("/jobs", job_json(1000, made_as)))
+      expect is_bad_safety(admin().put("/jobs/{job}/safety", "\{\"safety\": {safety}}"))
     }
 
     expect is_bad_safety(admin().get("/machines/1/losses/1?safety="))
@@ -1069,6 +1071,84 @@ test "a top-up can be too large to count in a job that isn't short" {
     shown = admin().get("/jobs/{job}")
     expect shown.text_at("status") == "enough"
     expect shown.json_at("top_ups") == `[{"section":"flyer","sheets":null}]`
+  })
+}
+
+// ## Changing a job's safety
+
+fn set_safety(job: Int, safety: Int) -> Reply {
+  admin().put("/jobs/{job}/safety", json.object().put("safety", safety).finish())
+}
+
+// These are of README.md's example, after the folder's bad day.
+const text_shortage: Str = `[{"section":"text","sheets":163,"enough_for":970}]`
+const top_ups_at_0: Str = `[{"section":"text","sheets":163}]`
+const top_ups_at_90: Str = `[{"section":"cover","sheets":28},{"section":"text","sheets":200}]`
+
+test "an estimator sets a running job's safety, which changes its top-ups and nothing else" {
+  with_shop(() => {
+    job = start_job(1000, booklet)
+    _ = report(job, text_press, 2081, 142, ends_run: true)
+    _ = report(job, folder, 1980, 101)
+    (before, entries) = (admin().get("/jobs/{job}"), admin().get("/jobs/{job}/entries"))
+    expect before.json_at("shortages") == text_shortage
+      and before.json_at("top_ups") == top_ups_at_0
+
+    expect add_operator("ann").put("/jobs/{job}/safety", `{"safety":90}`).status() == 403
+    expect is_bad_safety(admin().put("/jobs/{job}/safety", `{}`))
+    expect set_safety(9, 90).status() == 404
+    expect admin().get("/jobs/{job}").body == before.body
+
+    after = set_safety(job, 90)
+    expect after.status() == 200
+    expect after.body
+      == before.body.replace(`"safety":0`, `"safety":90`).replace(top_ups_at_0, top_ups_at_90)
+    expect admin().get("/jobs/{job}/entries").body == entries.body
+    for field in ["safety", "status", "shortages", "top_ups"] {
+      expect admin().get("/jobs").json_at("items.0.{field}") == after.json_at(field)
+    }
+
+    _ = admin().post("/jobs/{job}/close", "")
+    expect admin().get("/jobs/{job}").json_at("top_ups") == "[]"
+    refused = set_safety(job, 50)
+    expect refused.status() == 409 and refused.text_at("code") == "job_closed"
+
+    _ = admin().post("/jobs/{job}/reopen", "")
+    expect admin().get("/jobs/{job}").body == after.body
+  })
+}
+
+test "lowering a job's safety takes no paper back" {
+  with_shop(() => {
+    expect set_safety(start_job(1000, at_safety(90, flyer)), 0).int_at("sections.0.sheets") == 1150
+  })
+}
+
+// README.md's example, as it was stored before jobs had a safety.
+const shop_without_safety: Sql = """
+  insert into paper (name) values ('Board'), ('Silk');
+  insert into machine (name, setup, running_percent)
+  values ('Press', 100, 2), ('Folder', 20, 1), ('Binder', 10, 1);
+  insert into job (name, quantity, layout) values ('Annual report', 1000,
+    '\{"sections": [
+      \{"name": "cover", "paper_id": 1, "per_book": 1,
+        "steps": [\{"machine_id": 1, "cut_into": 4}]},
+      \{"name": "text", "paper_id": 2, "per_book": 2,
+        "steps": [\{"machine_id": 1, "cut_into": 1}, \{"machine_id": 2, "cut_into": 1}]}],
+      "binding": \{"paper_id": 2, "steps": [\{"machine_id": 3, "cut_into": 1}]}}');
+  insert into entry (job_id, section, sheets, recorded_by)
+  values (1, 'cover', 361, 1), (1, 'text', 2223, 1);
+  insert into entry (job_id, step, good, spoiled, ends_run, recorded_by)
+  values (1, 2, 2081, 142, true, 1), (1, 3, 1980, 101, false, 1);
+  insert into run values (3, 1, 1, 2, 2081, 142)
+  """
+
+test "a job that was stored before there were safeties has 0, and can be given one" {
+  test_db.run(main, database.Migrations.steps[..10], inserts: [shop_without_safety], () => {
+    job = admin().get("/jobs/1")
+    expect job.text_at("status") == "short" and job.json_at("shortages") == text_shortage
+    expect job.int_at("safety") == 0 and job.json_at("top_ups") == top_ups_at_0
+    expect set_safety(1, 90).json_at("top_ups") == top_ups_at_90
   })
 }
 
@@ -1325,6 +1405,7 @@ fn set_up_staff(name: Str) -> Customer {
   paper = issue(job, "flyer", 10).int_at("entry_id")
   _ = admin().put("/jobs/{job}/pallets/{pallet}", pallet_json(1, 400, 100))
   _ = admin().put("/jobs/{job}/paper/{paper}", paper_json("flyer", 20))
+  _ = set_safety(job, 90)
 
   Customer {
     people: [admin(), operator],
