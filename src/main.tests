@@ -9,9 +9,11 @@ import server/request_search
 import server/scenarios { Reply, TestClient, anonymous, as_user }
 import server/test_db
 import ./fit
+import ./job_store { Paper }
 import ./layout { Layout, Pairing }
 import ./loss { Loss }
 import ./losses { LossView }
+import ./margin { Safety, margin_of }
 import ./model
 
 with scenarios
@@ -1166,13 +1168,14 @@ data Listed is json.Json {
 }
 
 // All that the server should know of a job for 100 booklets.
-data Ledger { id: Int, entries: List<Listed>, is_closed: Bool }
+data Ledger { id: Int, entries: List<Listed>, is_closed: Bool, safety: Safety }
 
 fn read_ledger(id: Int) -> Ledger {
   Ledger {
     id,
     entries: json.decode<List<Listed>>(admin().get("/jobs/{id}/entries").json_at("items")),
     is_closed: admin().get("/jobs/{id}").text_at("status") == "closed",
+    safety: admin().get("/jobs/{id}").int_at("safety"),
   }
 }
 
@@ -1239,7 +1242,7 @@ fn expect_server_to_follow(ledgers: [Ledger]) {
   )
   expect stored.filter_map(row => row[0]).sorted() == rows.sorted()
 
-  var learned = Map<Pairing, Loss>()
+  var learned = Map<Pairing, fit.Fit>()
   for pairing in jobs[0].machines.map(machine => machine.pairing) {
     fitted = fit.fit(runs.get(pairing) else [], starting_losses[pairing.machine_id - 1])
     shown = admin().get("/machines/{pairing.machine_id}/losses/{pairing.paper_id}")
@@ -1250,7 +1253,7 @@ fn expect_server_to_follow(ledgers: [Ledger]) {
       margin_percent: 0,
     }
 
-    learned[pairing] = fitted.loss
+    learned[pairing] = fitted
   }
 
   for at, piles in jobs {
@@ -1260,7 +1263,7 @@ fn expect_server_to_follow(ledgers: [Ledger]) {
       == if ledgers[at].is_closed {
         piles.books()
       } else {
-        piles.finish(pairing => learned[pairing])
+        piles.finish(pairing => learned[pairing].loss)
       }
 
     for step, path in [
@@ -1268,7 +1271,50 @@ fn expect_server_to_follow(ledgers: [Ledger]) {
     ] {
       expect shown.int_at("{path}.waiting") == piles.waiting(step)
     }
+
+    ledgers[at].expect_right_top_ups(
+      json.decode<List<Paper>>(shown.json_at("top_ups")),
+      piles,
+      learned,
+    )
   }
+}
+
+// The top-ups finish the job by both losses, and a sheet less of any one doesn't.
+fn Ledger.expect_right_top_ups(
+  self,
+  top_ups: [Paper],
+  piles: model.Job,
+  learned: Map<Pairing, fit.Fit>,
+) {
+  if @is_closed {
+    expect top_ups.is_empty()
+    return
+  }
+
+  expect @is_enough_with(top_ups, piles, learned)
+  for at, top_up in top_ups {
+    expect top_up.sheets > 0
+    var fewer = copy top_ups
+    fewer[at].sheets -= 1
+    expect not @is_enough_with(fewer, piles, learned)
+  }
+}
+
+fn Ledger.is_enough_with(
+  self,
+  issued: [Paper],
+  take piles: model.Job,
+  learned: Map<Pairing, fit.Fit>,
+) -> Bool {
+  for paper in issued {
+    piles.issue(if paper.section == "cover" { 0 } else { 1 }, paper.sheets)
+  }
+
+  piles.finish(pairing => learned[pairing].loss) >= 100
+    and piles.finish(
+      pairing => model.raised(learned[pairing].loss, margin_of(learned[pairing], @safety))
+    ) >= 100
 }
 
 type Either = Int where 0 <= it <= 1
@@ -1288,6 +1334,7 @@ type Action =
     spoiled: Handful,
     ends_run: Bool,
   )
+  | set_safety(Safety)
   | close
   | reopen
 
@@ -1349,6 +1396,13 @@ fn Ledger.act(edit self, action: Action) {
         },
       )
     }
+    :set_safety(safety) => {
+      before = admin().get("/jobs/{@id}")
+      expect set_safety(@id, safety).status() == if @is_closed { 409 } else { 200 }
+      if not @is_closed { @safety = safety }
+      after = admin().get("/jobs/{@id}")
+      for field in ["status", "shortages"] { expect after.json_at(field) == before.json_at(field) }
+    }
     :close | :reopen => {
       @is_closed = action is :close
       expect admin().post("/jobs/{@id}/{if @is_closed { "close" } else { "reopen" }}", "").status()
@@ -1390,6 +1444,25 @@ test "the stored runs follow the entries when a job is reported on, corrected an
     added = after.entries.size - before.entries.size
     expect (added, statuses) == (1, [201, 200, 204]) or (added, statuses) == (0, [409, 200, 204])
     expect after.is_closed and after.entries[4] == corrected
+    expect_server_to_follow([after])
+  })
+}
+
+test "a job's safety is set while it's reported on and closed, and nothing is lost" {
+  set_time_limit(10m)
+  with_shop(() => {
+    before = start_busy_job()
+    statuses = simulate(only: [], () => tasks.map_index(3, at => match at {
+      0 => report(before.id, folder, 30, 2).status()
+      1 => set_safety(before.id, 90).status()
+      else => admin().post("/jobs/{before.id}/close", "").status()
+    }))
+
+    // Either is refused if the job closed first, and only then is it missing.
+    after = read_ledger(before.id)
+    expect (statuses[0], after.entries.size - before.entries.size) is (201, 1) | (409, 0)
+    expect (statuses[1], after.safety) is (200, 90) | (409, 0)
+    expect statuses[2] == 204 and after.is_closed
     expect_server_to_follow([after])
   })
 }

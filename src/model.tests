@@ -1,7 +1,7 @@
 // A job as piles of paper that are moved by hand. It's written from README.md and NOTES.md, and
 // shares no logic with the code that it checks.
 import ./layout { Layout, Pairing, Step }
-import ./loss { Loss }
+import ./loss { Loss, Percent }
 
 // `step` counts from 0.
 pub data Run { step: Size, good: Int = 0, spoiled: Int = 0, last_entry: Int = 0 }
@@ -149,4 +149,13 @@ fn Machine.feed(self, pieces: Int, loss: Loss) -> Int {
   }
 
   good - made_before
+}
+
+// Adds `margin` percent to each part of a loss, and one more of its units if that isn't exact.
+pub fn raised(loss: Loss, margin: Int) -> Loss {
+  (setup, rate) = (loss.setup, loss.running_percent.units)
+  Loss {
+    setup: setup + (setup * margin + 99) / 100,
+    running_percent: Percent.units(rate + (rate * margin + 99) / 100),
+  }
 }
