@@ -24,10 +24,13 @@ pub fn margin_of(fitted: Fit, safety: Safety) -> Count {
 
   if safety == 0 or (fitted.loss.setup == 0 and fitted.loss.millionths() == 0) { return 0 }
 
-  overruns = fitted.runs.map(run => overrun(run, fitted.loss)).sorted()
-  to_cover = (overruns.size * safety).ceil_div(100)
-  learned = if to_cover == 0 { 0 } else { overruns[to_cover - 1] }
-  if overruns.size < enough_runs { max(learned, least_margin_of_few) } else { learned }
+  overruns = fitted.runs.map(run => overrun(run, fitted.loss))
+  learned = percentile(overruns, safety)
+  prove every margin: Count { covers_enough(margin, fitted, safety) == (margin >= learned) } by {
+    overruns_count_the_covered(fitted.runs, overruns, fitted.loss, margin)
+  }
+
+  if fitted.runs.size < enough_runs { max(learned, least_margin_of_few) } else { learned }
 }
 
 spec fn covers_enough(margin: Int, fitted: Fit, safety: Int) -> Bool {
@@ -48,4 +51,42 @@ fn overrun(run: Run, loss: Loss) -> Count {
   // A loss that expects too many to count expects more than any run spoiled.
   expected = loss.spoiled(run.good) else return 0
   max((run.spoiled * 100).ceil_div(expected) - 100, 0)
+}
+
+// Returns the smallest limit that at least `percent` of the values are within.
+fn percentile(values: [Count], percent: Safety) -> Count {
+  claim every limit: Count {
+    (values.count(value => value <= limit) * 100 >= values.size * percent) == (limit >= result)
+  }
+
+  within = (values.size * percent).ceil_div(100)
+  if within == 0 { return 0 }
+
+  sorted = values.sorted()
+  prove every limit: Count {
+    (values.count(value => value <= limit) >= within) == (limit >= sorted[within - 1])
+  } by {
+    smallest_come_first(sorted, within - 1, limit)
+  }
+
+  sorted[within - 1]
+}
+
+proof fn smallest_come_first(sorted: [Count], at: Int, limit: Count) {
+  require sorted.is_sorted(), 0 <= at < sorted.size
+
+  claim (sorted.count(value => value <= limit) > at) == (sorted[at] <= limit)
+
+  if at > 0 { smallest_come_first(sorted[1..], at - 1, limit) }
+}
+
+proof fn overruns_count_the_covered(runs: [Run], overruns: [Count], loss: Loss, margin: Count) {
+  require overruns.size == runs.size
+  require every at, run in runs { covers(margin, run, loss) == (overruns[at] <= margin) }
+
+  claim runs.count(run => covers(margin, run, loss)) == overruns.count(value => value <= margin)
+
+  if not runs.is_empty() {
+    overruns_count_the_covered(runs[..runs.size - 1], overruns[..runs.size - 1], loss, margin)
+  }
 }
