@@ -1,5 +1,5 @@
 // Several sections, each made on a line of its own, that are gathered into sets and then bound.
-import ./line { Line, Pieces, Plan, adds_up, most_fed, output_of }
+import ./line { Line, Pieces, Plan, adds_up, most_fed, output_of, spoils_no_more }
 import ./loss { Count }
 
 // Each set takes `per_book` of the pieces that come off the section's line.
@@ -260,6 +260,27 @@ pub proof fn larger_order_never_needs_less(book: Book, smaller: Count, larger: C
   claim if book.plan(smaller) is some(less) and book.plan(larger) is some(more) {
     every at in 0..book.sections.size { less.sections[at].supply <= more.sections[at].supply }
   }
+}
+
+pub proof fn worse_losses_never_give_more(better: Book, worse: Book, at: Size, sheets: Count) {
+  require at < better.sections.size, at < worse.sections.size
+  require better.sections[at].per_book == worse.sections[at].per_book
+  require spoils_no_more(better.sections[at].line.stages, worse.sections[at].line.stages)
+  require spoils_no_more(better.binding.stages, worse.binding.stages)
+  require worse.sections[at].line.ready == 0, worse.binding.ready == 0
+
+  claim books_from(worse.sections[at], worse.binding, sheets)
+    <= books_from(better.sections[at], better.binding, sheets)
+
+  spec fewer_sets = output_of(worse.sections[at].line, sheets) / worse.sections[at].per_book
+  spec more_sets = output_of(better.sections[at].line, sheets) / better.sections[at].per_book
+  line.worse_losses_never_give_more(
+    better.sections[at].line.stages,
+    worse.sections[at].line.stages,
+    sheets,
+  )
+  line.worse_losses_never_give_more(better.binding.stages, worse.binding.stages, fewer_sets)
+  line.more_never_gives_less(better.binding, fewer_sets, more_sets)
 }
 
 // Nobody is told to reprint for a job that has enough, or left with a short job and no advice.

@@ -63,6 +63,31 @@ fn book_of(layout: Layout, safety: Safety, expected: Losses) -> Book {
   layout.book(pairing => expected.safe(pairing, safety))
 }
 
+// Neither a higher safety nor a larger order gets a section fewer sheets.
+pub proof fn asking_more_never_gets_less(
+  layout: Layout,
+  expected: Losses,
+  smaller: Quantity,
+  larger: Quantity,
+  lower: Safety,
+  higher: Safety,
+  less: BookPlan,
+  more: BookPlan,
+) {
+  require smaller <= larger, lower <= higher
+  require book_of(layout, lower, expected).plan(smaller) == less
+  require book_of(layout, higher, expected).plan(larger) == more
+
+  claim every at in 0..layout.sections.size {
+    less.sections[at].supply <= more.sections[at].supply
+  } by {
+    spec better = book_of(layout, lower, expected)
+    spec worse = book_of(layout, higher, expected)
+    losses.higher_safety_never_lowers_loss(expected, lower, higher)
+    book.worse_losses_never_give_more(better, worse, at, more.sections[at].supply)
+  }
+}
+
 data Order is Json { quantity: Quantity, safety: Safety = 0, layout: Flat<Layout> }
 
 data Estimate is Json {

@@ -105,6 +105,20 @@ pub fn outlook(job: Job, progress: Progress, losses: Losses) -> Outlook {
   Outlook { ..closed, status, expected: remaining.expected(), shortages, top_ups }
 }
 
+pub proof fn safety_never_changes_a_warning(
+  job: Job,
+  progress: Progress,
+  losses: Losses,
+  safety: Safety,
+) {
+  claim if outlook(job, progress, losses) returns before
+      and outlook(Job { ..job, safety }, progress, losses) returns after {
+    after.status == before.status
+      and after.expected == before.expected
+      and after.shortages == before.shortages
+  }
+}
+
 fn remaining_of(progress: Progress, losses: Losses) -> Book {
   claim has_pieces_of(result, progress.floor)
   claim has_losses_to_come(result, progress, pairing => losses.of(pairing))

@@ -182,6 +182,23 @@ proof fn stages_keep_order(stages: [Stage], less: Int, more: Int) {
   if not stages.is_empty() { stages_keep_order(stages[..stages.size - 1], less, more) }
 }
 
+// They differ only in their losses, none of which is lower in `worse`.
+pub spec fn spoils_no_more(better: [Stage], worse: [Stage]) -> Bool {
+  better.size == worse.size and every at, stage in better {
+    stage.loss.is_within(worse[at].loss) and stage == Stage { ..worse[at], loss: stage.loss }
+  }
+}
+
+pub proof fn worse_losses_never_give_more(better: [Stage], worse: [Stage], supply: Int) {
+  require spoils_no_more(better, worse)
+
+  claim stages_output(worse, supply) <= stages_output(better, supply)
+
+  if not better.is_empty() {
+    worse_losses_never_give_more(better[..better.size - 1], worse[..worse.size - 1], supply)
+  }
+}
+
 // How many pieces come of one that goes through all of these cuts.
 pub spec fn pieces_from(cuts: [Pieces]) -> Int {
   claim result >= 1

@@ -15,6 +15,10 @@ pub data Loss is Json, Row { setup: Count, running_percent: Rate }
 
 pub fn Loss.millionths(self) -> Count { @running_percent.units }
 
+pub spec fn Loss.is_within(self, other: Loss) -> Bool {
+  @setup <= other.setup and @millionths() <= other.millionths()
+}
+
 // Returns the loss with both parts raised by `percent`.
 pub fn Loss.raised(self, percent: Count) -> Loss {
   // Each is rounded up: the setup to a whole piece, and the running loss to four places.

@@ -22,8 +22,26 @@ fn Losses.fit_of(self, pairing: Pairing) -> read Fit {
 pub fn Losses.of(self, pairing: Pairing) -> Loss { @fit_of(pairing).loss }
 
 pub fn Losses.safe(self, pairing: Pairing, safety: Safety) -> Loss {
+  claim result == @of(pairing).raised(margin_of(@fit_of(pairing), safety))
+
+  // Asking for safety never allows for less, and not asking changes nothing.
+  claim @of(pairing).is_within(result)
+  claim if safety == 0 { result == @of(pairing) }
+
   fitted = @fit_of(pairing)
   fitted.loss.raised(margin_of(fitted, safety))
+}
+
+pub proof fn higher_safety_never_lowers_loss(losses: Losses, lower: Safety, higher: Safety) {
+  require lower <= higher
+
+  claim every pairing: Pairing {
+    if losses.safe(pairing, lower) returns less and losses.safe(pairing, higher) returns more {
+      less.is_within(more)
+    }
+  }
+
+  margin.higher_safety_never_lowers_margin(lower, higher)
 }
 
 // What callers are shown of a loss.

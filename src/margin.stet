@@ -90,3 +90,9 @@ proof fn overruns_count_the_covered(runs: [Run], overruns: [Count], loss: Loss, 
     overruns_count_the_covered(runs[..runs.size - 1], overruns[..runs.size - 1], loss, margin)
   }
 }
+
+pub proof fn higher_safety_never_lowers_margin(lower: Safety, higher: Safety) {
+  require lower <= higher
+
+  claim every fitted: Fit { margin_of(fitted, lower) <= margin_of(fitted, higher) }
+}
