@@ -107,6 +107,8 @@ fn fit_all(runs: [Run], starting: Loss) -> Fit {
   rate: Count = min(proposed, steepest)
   setup = median(runs.map(run => excess(run, rate)))
 
+  // At least half of the runs bear out the steepest rate, and so any lower one.
+  prove runs.count(run => share(run) >= steepest) * 2 >= runs.size
   proof weaker_test_counts_more(runs, run => share(run) >= steepest, run => share(run) >= rate)
   proof weaker_test_counts_more(
     runs,

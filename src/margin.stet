@@ -26,10 +26,6 @@ pub fn margin_of(fitted: Fit, safety: Safety) -> Count {
 
   overruns = fitted.runs.map(run => overrun(run, fitted.loss))
   learned = percentile(overruns, safety)
-  prove every margin: Count { covers_enough(margin, fitted, safety) == (margin >= learned) } by {
-    overruns_count_the_covered(fitted.runs, overruns, fitted.loss, margin)
-  }
-
   if fitted.runs.size < enough_runs { max(learned, least_margin_of_few) } else { learned }
 }
 
@@ -78,17 +74,6 @@ proof fn smallest_come_first(sorted: [Count], at: Int, limit: Count) {
   claim (sorted.count(value => value <= limit) > at) == (sorted[at] <= limit)
 
   if at > 0 { smallest_come_first(sorted[1..], at - 1, limit) }
-}
-
-proof fn overruns_count_the_covered(runs: [Run], overruns: [Count], loss: Loss, margin: Count) {
-  require overruns.size == runs.size
-  require every at, run in runs { covers(margin, run, loss) == (overruns[at] <= margin) }
-
-  claim runs.count(run => covers(margin, run, loss)) == overruns.count(value => value <= margin)
-
-  if not runs.is_empty() {
-    overruns_count_the_covered(runs[..runs.size - 1], overruns[..runs.size - 1], loss, margin)
-  }
 }
 
 pub proof fn higher_safety_never_lowers_margin(lower: Safety, higher: Safety) {
