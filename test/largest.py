@@ -84,6 +84,13 @@ def test_largest_job():
         sheets += 100 + -(-sheets // 100)
     assert [s["sheets"] for s in ok("POST", "/estimates", order)["sections"]] == [sheets] * 100
 
+    assert call("POST", "/estimates", {**order, "safety": 100})[1]["code"] == "too_many_sheets"
+    safe_order = {**order, "quantity": 77_000_000, "safety": 100}
+    sheets = safe_order["quantity"]
+    for _ in range(20):
+        sheets += 125 + -(-sheets // 80)
+    assert [s["sheets"] for s in ok("POST", "/estimates", safe_order)["sections"]] == [sheets] * 100
+
     job = ok("POST", "/jobs", {"name": "largest", **order})
     assert job["expected"] == order["quantity"] and job["binding"][-1]["step"] == 1010
     pallet = {"step": 991, "good": 0, "spoiled": 107}
@@ -114,16 +121,19 @@ def test_largest_job():
         "loss": {"setup": 50, "running_percent": 0.5},
         "basis": "fitted",
         "runs": 22,
+        "margin_percent": 0,
     }
 
     ok("POST", f"{path}/close")
     ok("POST", f"{path}/reopen")
     assert ok("GET", path)["status"] == "enough"
     assert len(ok("GET", f"{path}/entries")["items"]) == 100
+    safer = ok("PUT", f"{path}/safety", {"safety": 100})
+    assert safer["status"] == "enough" and safer["safety"] == 100
 
     # This fills a page of the list with jobs that have all the entries they may.
     for _ in range(19):
-        other = ok("POST", "/jobs", {"name": "as large", **order})["id"]
+        other = ok("POST", "/jobs", {"name": "as large", **safe_order})["id"]
         run_sql(f"""
             insert into entry (job_id, section, sheets, recorded_by)
             select {other}, '{sections[99]["name"]}', 1, 1 from generate_series(1, 19900)
@@ -135,6 +145,8 @@ def test_largest_job():
             (16, "GET", "/jobs"),
             (4, "GET", path),
             (4, "POST", "/estimates", order),
+            (4, "POST", "/estimates", safe_order),
+            (4, "PUT", f"{path}/safety", {"safety": 100}),
             (4, "PUT", f"{path}/paper/{last}", {"section": sections[0]["name"], "sheets": 2}),
             (4, "POST", f"{path}/reopen"),
         ]
@@ -155,6 +167,8 @@ def test_most_cuts_and_worst_losses():
     wreck = {"step": 1, "good": 1, "spoiled": MOST, "ends_run": True}
     [shortage] = ok("POST", f"{path}/pallets", wreck)["job"]["shortages"]
     assert shortage == {"section": "all", "sheets": None, "enough_for": 0}
+    [top_up] = ok("PUT", f"{path}/safety", {"safety": 100})["top_ups"]
+    assert top_up == {"section": "all", "sheets": None}
     assert call("POST", "/estimates", order)[1]["code"] == "too_many_sheets"
 
 
