@@ -1,7 +1,7 @@
 # Notes
 
 ## Open questions
-There are none.
+1. Should the safe loss always allow for a run that its margin covers? A margin is measured against whole pieces, but raises the loss before it's rounded, so in a short run it can add nothing. After five runs of 50 good that spoil 1, 1, 1, 2 and 2, a press that started at 0 and 1% has a margin of 100 at safety 100. Yet 50 flyers still get 51 sheets, with none spare. That's the rule as it was asked for, so it stands.
 
 ## Rules that must always hold
 1. Counts convert exactly through cutting and gathering: no machine is credited with more than reached it.

@@ -1,6 +1,6 @@
 # How Many Extra Sheets
 
-An HTTP service for one print shop. Operators record good and spoiled counts as pallets move between machines. From those it learns a setup loss and a running loss for each machine and paper, works backward to the paper that an order needs, and warns when a running job no longer has enough.
+An HTTP service for one print shop. Operators record good and spoiled counts as pallets move between machines. From those it learns a setup loss and a running loss for each machine and paper, works backward to the paper that an order needs, and warns when a running job no longer has enough. It also learns how the runs vary, so that an estimate can allow for a worse one than usual.
 
 ## Running it
 It keeps its data in Postgres 14 or later, and creates its own tables.
@@ -37,6 +37,15 @@ That serves http://127.0.0.1:8080 on a development database. For a real one, set
 
     post /jobs/1/paper '{"section": "text", "sheets": 163}'    # "status":"enough"
 
+    # The same book, allowing for 90% of each machine's runs.
+    post /estimates "{\"safety\": 90, $order}"
+    # "papers":[{"paper_id":1,"sheets":389,"spare":28},{"paper_id":2,"sheets":2281,"spare":58}]
+    post /jobs "{\"name\": \"Second edition\", \"safety\": 90, $order}"
+
+    # The press does a little worse than that, which eats into the binder's spare covers.
+    post /jobs/2/pallets '{"step": 1, "good": 100, "spoiled": 130}'
+    # … "status":"enough", … "shortages":[],"top_ups":[{"section":"cover","sheets":2}]
+
 ## Routes
 Each but `GET /healthz` takes a bearer token. `ADMIN_TOKEN` is that of account 1, an estimator, and works until that setting is changed. A write that's repeated within a day with the same `Idempotency-Key` header is done once, except that each request for a token makes a new one. A list takes `limit`, and `after` set to the last page's `next`.
 
@@ -46,15 +55,16 @@ Each but `GET /healthz` takes a bearer token. `ADMIN_TOKEN` is that of account 1
 | `POST /accounts/:id/token` | Estimators | Gives the account a new token, which ends the last one from this route. It never ends `ADMIN_TOKEN` |
 | `POST /papers`, `POST /machines`, `PUT /machines/:id` | Estimators | Adds a paper, or adds or changes a machine |
 | `GET /papers`, `GET /machines` | Everyone | Lists them |
-| `GET /machines/:id/losses/:paper_id` | Everyone | Shows the loss to expect, its `basis`, and how many runs it's from |
-| `POST /estimates` | Everyone | Gives an order's sheets by paper and by section, and each step's spoilage |
-| `POST /jobs` | Estimators | Starts a job, and issues it the paper of its estimate |
-| `GET /jobs` | Everyone | Lists running jobs with their shortages, or with `?closed=true` the closed ones |
+| `GET /machines/:id/losses/:paper_id` | Everyone | Shows the loss to expect, its `basis`, how many runs it's from, and its `margin_percent` at `?safety=` |
+| `POST /estimates` | Everyone | Gives an order's sheets by paper and by section, and each step's spoilage. It takes `safety` |
+| `POST /jobs` | Estimators | Starts a job, and issues it the paper of its estimate. It takes `safety`, which the job keeps |
+| `GET /jobs` | Everyone | Lists running jobs with their shortages and top-ups, or with `?closed=true` the closed ones |
 | `GET /jobs/:id` | Everyone | Shows a job, its step numbers, and what's waiting at each step |
 | `POST /jobs/:id/pallets` | Everyone | Records `{step, good, spoiled, ends_run}`. Leaving out `ends_run` means false |
 | `POST /jobs/:id/paper` | Everyone | Issues more blank sheets to a section, as for a reprint |
 | `GET /jobs/:id/entries` | Everyone | Lists the job's pallets and paper, and who recorded them |
 | `PUT /jobs/:id/pallets/:entry_id`, `PUT /jobs/:id/paper/:entry_id` | Everyone | Replaces all of an entry. One that leaves out a field, even `ends_run`, gets 400 |
+| `PUT /jobs/:id/safety` | Estimators | Sets `{safety}`, which is required, and shows the job. It issues no paper, and takes none back. A closed job gets 409 `job_closed` |
 | `POST /jobs/:id/close`, `POST /jobs/:id/reopen` | Estimators | Closes a job that's delivered or canceled, or undoes that |
 | `GET /healthz` | Anyone | Says that the server is up, without asking the database |
 
@@ -84,19 +94,32 @@ Counts can't always tell a wreck from a real change, so the rule has limits:
 - A bad run that's learned from can still skew the loss. If it's one of few long runs, it can raise the running loss and wipe out the setup, so that small orders run short.
 - So can an ordinary run, if it's the only one of its length. A long one that went a little better than the rest can wipe out the running loss, so that large orders run short. "Limits" has an example.
 
+## Safety
+`safety` is the percentage of a machine's runs to allow for, a whole number from 0 to 100. Leaving it out means 0, which allows for a typical run. At each safety, a machine and paper have a `margin_percent`, which comes from the runs that the loss is fitted to, so never from a wreck.
+- A margin *covers* a run that spoiled at most that percentage more than the whole pieces which the fitted loss expects for its good count.
+- The margin is the smallest whole percentage that covers at least `safety` percent of those runs. With fewer than five of them, it's at least 25.
+- It's always 0 at safety 0, or where the setup and running losses are both zero.
+
+The *safe loss* has both parts raised by the margin, and rounded up: the setup to a whole piece, and the running percentage to four places. An estimate's `sheets`, `good` and `spoiled` use the safe losses, but the `loss` that it shows is the ordinary one. `spare` is how many of the sheets are beyond what safety 0 would give.
+
+A job's `status`, `expected` and `shortages` use the ordinary losses. Its `top_ups` list each section that isn't enough by those, or isn't enough by today's safe ones, so a section can need one without being short. A top-up's `sheets` are the fewest that make the section enough by both, or null if that's too many to count. Issue them in place of the shortage's sheets. A closed job has none.
+
 ## Limits
+- **Safety applies to each step,** so it isn't the chance that a job finishes.
+- **A high safety allows for any bad run that's learned from.** If five runs of 1,000 spoil 108 to 143, and two spoil 500 and 600, the margin is 9 at safety 70, and 279 at 80.
+- **The margin can be too small for an order far longer than any run.** It's learned from all that each run spoiled, which in a short run is mostly setup.
 - **One run can decide the running loss,** if it's the only one of its length. After 29 runs of 500 good and 110 spoiled, a press has 100 and 2%. One run of 1,000 and 110 makes that 110 and 0%, so an order of 100,000 gets 100,110 sheets in place of 102,100. The counts can't tell that run's luck from a real running loss, and holding to the starting proportions is worse when those are wrong.
 - **Accounts aren't listed or shut off.** To end someone's token, replace it with `POST /accounts/:id/token`, so keep a note of each account's number.
 - **One caller's load isn't limited,** since everyone with a token works in the shop. With a page of the largest jobs, 40 listings at once held up a pallet for about 6 seconds.
 
 ## What's proved
-**Estimates,** from an order to the figures in its reply, given the loss of each machine on each paper:
-- Each section gets the fewest sheets that fill the order. Each paper is listed once, with the total of its sections' sheets.
+**Estimates,** from an order to the figures in its reply, given the fit of each machine on each paper:
+- Each section gets the fewest sheets that fill the order if every machine spoils its safe loss. Its `spare` is those beyond what safety 0 gives. Each paper is listed once, with the totals of its sections' sheets and spares.
 - Each step makes the fewest good pieces that supply the next. Its spoilage is rounded up, by less than one piece.
-- With the same losses, a larger order never gets a smaller estimate for any section.
+- With the same fits, neither a higher safety nor a larger order ever gets a smaller estimate for any section.
 - The planner refuses an order exactly when its binding names a paper that no section has, or 100,000,000 sheets aren't enough for a section.
 
-**Jobs,** from the entries that were read from the database, and given the same losses:
+**Jobs,** from the entries that were read from the database, and given the same fits:
 - Each entry is replayed once, in the order that it was read. A machine's counts are the totals of its pallets, and a section's sheets are those that it was issued and didn't return.
 - A pallet is counted exactly when that many pieces are waiting at its step. So no machine has used more than reached it through the cuts before it, and every gathered set had its full share of every section.
 - The finished books are those that came off the binding, or without one, the whole sets that the scarcest section allows.
@@ -105,6 +128,8 @@ Counts can't always tell a wreck from a real change, so the rule has limits:
 - A forecast counts each waiting piece once, where it is. It allows each step the loss of its own machine and paper, less the setup that its open run has been through. A run that has spoiled just what's expected so far is rounded up once, and not again for what's left of it.
 - The expected number of books is what the scarcest section is enough for, and is never less than the number finished. A running job is `short` exactly when it's expected to miss its quantity, and `complete` exactly when that many are finished.
 - A section of a running job is named in a shortage exactly when it isn't enough for the order. The shortage has the books that it's enough for, and the fewest sheets that make it enough. Those are null only if that reprint is too large to count.
+- A section of a running job has a top-up exactly when it isn't enough by the ordinary losses, or by the safe ones at the job's safety. That's the fewest sheets that make it enough by both, and is null only if they're too many to count by one of them. A closed job has none.
+- A job's status, expected books and shortages are the same at any safety.
 - Each route that records or corrects an entry locks the job first, and doesn't succeed without replaying it and storing its runs. Closing and reopening store them too. Runs are only stored under the job's lock, and from its latest replay since that was taken. Every route forecasts a job from its own latest replay. These proofs are of which functions are called, and not of what their SQL does.
 
 **Losses,** given a machine's latest runs and its starting loss:
@@ -112,16 +137,21 @@ Counts can't always tell a wreck from a real change, so the rule has limits:
 - A fitted loss allows for all that most of the fitted runs spoiled. At least half of those runs spoiled as many pieces as its setup loss, and at least half spoiled as large a share as its running loss, rounded up to four places.
 - So among three or more fitted runs, no one of them takes either loss past what another bears out. Nothing is proved about how spoilage is split between the two losses, and one run can skew that, as "Wrecks" says.
 
+**Margins,** given a fit:
+- The margin is the one that "Safety" describes, from the fitted runs alone. A higher safety never lowers it.
+- The safe loss is the fitted one raised by that margin, and rounded up as "Safety" says. It's never less than the ordinary loss, and at safety 0 it's the same.
+
 **Names:** no route writes a paper or a machine without first taking the lock on names, in the same transaction. That's a proof of which functions are called. The lock's SQL, and comparing the names, are only tested.
 
 The proofs cover the calls that return. That totals don't overflow follows from the limits in NOTES.md, and is checked at run time.
 
 ## What's only tested
-- The SQL: saving entries, reading them in order, the lock, and that the stored runs agree with the entries. Drawn sequences of pallets, paper, corrections, closing and reopening are compared with the model in src/model.tests.
+- The SQL: saving entries, reading them in order, the lock, and that the stored runs agree with the entries. Drawn sequences of pallets, paper, corrections, changes of safety, closing and reopening are compared with the model in src/model.tests.
 - Finding a machine's latest 30 runs on a paper, filing their fit under that machine and paper, its `basis`, and how close a fit is.
-- That a whole job that goes as estimated is never warned, while the losses stay the same.
-- That a new job is issued the paper of its estimate, which jobs are listed, the steps and sections that `GET /jobs/:id` shows, and the loss that's shown beside each step of an estimate.
-- Refusing a malformed order, an unknown machine, paper, step or section, and an entry for a closed or full job.
+- That a whole job at safety 0 that goes as estimated is never warned, while the losses stay the same. At a higher safety it can be, since the ordinary loss rounds the rest of an open run up afresh.
+- That issuing a top-up clears it and its section's shortage, that top-ups are shown in the job's order, and that setting a job's safety leaves its entries alone.
+- That a new job is issued the paper of its estimate, which jobs are listed, the steps and sections that `GET /jobs/:id` shows, and the loss and margin that are shown by their route and beside each step of an estimate.
+- Refusing a malformed order or safety, an unknown machine, paper, step or section, an entry for a closed or full job, and a safety for a closed one.
 - That a correction which leaves out a field is refused, and changes nothing.
 - That a name is refused just when it's taken, even if requests arrive at once, and that stored twins stay apart.
 - The JSON, roles, retries, and operators who act at once.
