@@ -1,12 +1,12 @@
 # Notes
 
 ## Open questions
-1. Should the safe loss always allow for a run that its margin covers? A margin is measured against whole pieces, but raises the loss before it's rounded, so in a short run it can add nothing. After five runs of 50 good that spoil 1, 1, 1, 2 and 2, a press that started at 0 and 1% has a margin of 100 at safety 100. Yet 50 flyers still get 51 sheets, with none spare. That's the rule as it was asked for, so it stands.
+1. Is it right that an order of over 250 gets at least the sheets that 250 would? Ten spare sheets were asked for small orders only, but by itself that breaks rule 4. On a press at 0 and 1% at safety 90, 250 flyers would get 263 sheets, and 251 only 255. Rule 4 was kept, so 251 to 258 get 263 too, and from 259 on nothing is added. Cuts stretch that range: at four to a sheet, 250 get 74 sheets, and orders up to 288 are raised to match.
 
 ## Rules that must always hold
 1. Counts convert exactly through cutting and gathering: no machine is credited with more than reached it.
 2. The scarcest section limits the number of books.
-3. Sheet requirements always round up: an estimate gives the fewest sheets that fill the order if every machine spoils its safe loss.
+3. Sheet requirements always round up: every estimate fills the order if every machine spoils its safe loss. It gives the fewest sheets that do so and keep rules 4 and 13.
 4. With the same runs, neither a higher safety nor a larger order ever gets a smaller estimate for any section.
 5. A running job is warned exactly when it no longer has enough by the ordinary losses. The warning names each section to reprint, and the fewest sheets that make it enough.
 6. A pallet is never lost or counted twice, even if operators report at once, or retry within a day under the same `Idempotency-Key`.
@@ -16,9 +16,11 @@
 10. No request gives a paper or a machine a new name that another of its kind has, even if several arrive at once. README.md says when two names are the same.
 11. Issuing a top-up clears it, and that section's shortage.
 12. Changing a job's safety never changes its status or shortages.
+13. At a safety above 0, every section of an estimate for 250 or fewer has at least 10 spare sheets.
 
 ## Other rules
 - A `safety` that's null or empty isn't one that was left out, so it gets 400.
+- A small order's ten spare sheets are issued with its job, and are there to be used up. Shortages and top-ups have no minimum.
 - A binder's loss is filed under one of the book's papers, which the estimator names. It's usually that of the text.
 - The estimator gives each machine a starting loss, which is its loss on a paper until it has run it. Every figure says whether it was learned.
 - Everyone who has a token sees everything. Estimators can do everything, which includes handing out anyone's token.
@@ -33,5 +35,5 @@
 - A job's quantity and layout can't be changed. Close it and start another.
 - No two of a job's sections have the same name, and each is referred to by its exact spelling.
 - An order has up to 100 sections. A section or the binding has up to 10 steps, which together cut a piece into at most 1,000. `per_book` is at most 1,000, and a job has at most 20,000 entries.
-- A quantity, a count or an issue of paper is at most 100,000,000, and an order that needs more sheets than that for a section gets 422. A larger shortage or top-up is issued in several entries. Its `sheets` is null only if that section's own reprint would need more pieces than 64 bits can count, which for a top-up is by either the ordinary or the safe losses.
+- A quantity, a count or an issue of paper is at most 100,000,000, and an order that needs more sheets than that for a section gets 422. That counts the sheets added for rules 4 and 13, so if a small order is refused, so is every larger one. A larger shortage or top-up is issued in several entries. Its `sheets` is null only if that section's own reprint would need more pieces than 64 bits can count, which for a top-up is by either the ordinary or the safe losses.
 - A starting loss has a setup of at most 1,000,000, and a running loss of at most 100%, to four places.
