@@ -10,18 +10,43 @@ import ./layout {
   Layout, Pairing, Quantity, Section, Step, allowed_sheets_can_be_counted, is_unstarted, max_amount,
 }
 import ./line { Plan }
+import ./loss { Count }
 import ./losses { LossView, Losses }
 import ./margin { Safety }
 
 pub fn add_routes(edit router: http.Router<Text>) { router.query("POST /estimates", estimate) }
 
-// Plans an order from scratch with the safe losses, or fails with 422 if it can't be made.
+// A small order's margin can come to nothing, so at any safety above 0 it gets this many spare.
+const least_spare = 10
+const largest_small_order = 250
+
+// `sheets` has what each section gets, which may be more than its supply in `fewest`.
+pub data OrderPlan { fewest: BookPlan, sheets: List<Count> }
+
+// Plans an order from scratch, or fails with 422 if it can't be made.
 pub fn plan_order(
   layout: Layout,
   quantity: Quantity,
   safety: Safety,
   expected: Losses,
-) -> BookPlan {
+) -> OrderPlan {
+  fewest = plan_fewest(layout, quantity, safety, expected)
+  if safety == 0 {
+    return OrderPlan { sheets: fewest.sections.map(section => section.supply), fewest }
+  }
+
+  // A large order keeps the floor of the largest small one, or it could get fewer sheets than that.
+  small = plan_fewest(layout, min(quantity, largest_small_order), 0, expected)
+  sheets: List<Count> = List.filled_by(layout.sections.size, at => {
+    max(fewest.sections[at].supply, small.sections[at].supply + least_spare)
+  })
+
+  if sheets.any(count => count > max_amount) { fail too_many_sheets() }
+  OrderPlan { fewest, sheets }
+}
+
+// Plans the fewest sheets that fill an order by the safe losses.
+fn plan_fewest(layout: Layout, quantity: Quantity, safety: Safety, expected: Losses) -> BookPlan {
   spec made = book_of(layout, safety, expected)
 
   // An order is refused for these two reasons, and for no other.
@@ -54,7 +79,11 @@ pub fn plan_order(
     return found
   }
 
-  fail error.new(422, "A section would need over {max_amount} sheets.", code: "too_many_sheets")
+  fail too_many_sheets()
+}
+
+fn too_many_sheets() -> error.Error {
+  error.new(422, "A section would need over {max_amount} sheets.", code: "too_many_sheets")
 }
 
 fn book_of(layout: Layout, safety: Safety, expected: Losses) -> Book {
@@ -136,18 +165,20 @@ fn estimate(_: SignedIn<Text>, edit tx: Tx, order: Order) -> Estimate {
 
 fn show_plan(
   layout: Layout,
-  plan: BookPlan,
-  ordinary: BookPlan,
+  plan: OrderPlan,
+  ordinary: OrderPlan,
   safety: Safety,
   expected: Losses,
 ) -> Estimate {
-  claim shows_passes(result.binding, layout.binding_steps(), plan.binding)
+  claim shows_passes(result.binding, layout.binding_steps(), plan.fewest.binding)
   claim result.sections.size == layout.sections.size and every at, section in layout.sections {
-    plan.sections.get(at) is some(planned) and shows_section(result.sections[at], section, planned)
+    plan.sheets.get(at) == result.sections[at].sheets
+      and plan.fewest.sections.get(at) is some(planned)
+      and shows_section(result.sections[at], section, planned)
   }
 
   claim every at, section in result.sections {
-    ordinary.sections.get(at) is some(planned) and section.spare == section.sheets - planned.supply
+    ordinary.sheets.get(at) is some(usual) and section.spare == section.sheets - usual
   }
 
   // Each paper's sheets are those of its sections, and no sheet is left out or listed twice.
@@ -166,9 +197,9 @@ fn show_plan(
 
     invariant by_paper.values().sum() == sections.sum(shown => shown.sheets)
 
-    sheets = plan.sections[at].supply
-    spare = sheets - ordinary.sections[at].supply
-    steps = show_steps(section.steps, section.paper_id, plan.sections[at], safety, expected)
+    sheets = plan.sheets[at]
+    spare = sheets - ordinary.sheets[at]
+    steps = show_steps(section.steps, section.paper_id, plan.fewest.sections[at], safety, expected)
     sections.push(SectionEstimate {
       name: section.name,
       paper_id: section.paper_id,
@@ -188,7 +219,8 @@ fn show_plan(
     }),
     sections,
     binding: match layout.binding {
-      some(binding) => show_steps(binding.steps, binding.paper_id, plan.binding, safety, expected)
+      some(binding) =>
+        show_steps(binding.steps, binding.paper_id, plan.fewest.binding, safety, expected)
       none => []
     },
   }
@@ -212,7 +244,6 @@ fn show_steps(
 spec fn shows_section(shown: SectionEstimate, section: Section, plan: Plan) -> Bool {
   shown.name == section.name
     and shown.paper_id == section.paper_id
-    and shown.sheets == plan.supply
     and shows_passes(shown.steps, section.steps, plan)
 }
 

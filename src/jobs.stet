@@ -39,7 +39,7 @@ fn start_job(estimator: Estimator, edit tx: Tx, new: NewJob) -> Created<JobView>
     """))
 
   for at, section in layout.sections {
-    paper = Paper { section: section.name, sheets: plan.sections[at].supply }
+    paper = Paper { section: section.name, sheets: plan.sheets[at] }
     _ = job_store.add_paper(edit tx, job, paper, estimator.id)
   }
 

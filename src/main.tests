@@ -1055,7 +1055,9 @@ test "a top-up covers a shortage, even if there's enough by the safe loss" {
   with_shop(() => {
     _ = admin().put("/machines/1", machine_json("Press", 0, "2"))
     job = start_job(50, at_safety(90, flyer))
-    expect admin().get("/jobs/{job}").int_at("sections.0.sheets") == 52
+    expect admin().get("/jobs/{job}").int_at("sections.0.sheets") == 61
+    issued = admin().get("/jobs/{job}/entries").int_at("items.0.id")
+    expect admin().put("/jobs/{job}/paper/{issued}", paper_json("flyer", 52)).status() == 200
     expect warnings_in(report(job, 1, 41, 2)) == ("short", [1], [1])
     expect warnings_in(issue(job, "flyer", 1)) == ("enough", [], [])
   })
@@ -1151,6 +1153,140 @@ test "a job that was stored before there were safeties has 0, and can be given o
     expect job.text_at("status") == "short" and job.json_at("shortages") == text_shortage
     expect job.int_at("safety") == 0 and job.json_at("top_ups") == top_ups_at_0
     expect set_safety(1, 90).json_at("top_ups") == top_ups_at_90
+  })
+}
+
+// ## Small orders
+
+// Adds papers 1 and 2, and machines 1 to 3. So `flyer` is on Silk, on the digital press.
+fn with_digital_shop(scene: fn()) {
+  with_server(() => {
+    _ = (add_paper("Silk"), add_paper("Board"))
+    _ = (
+      add_machine("Digital", 0, "1"),
+      add_machine("Offset", 100, "2"),
+      add_machine("Binder", 2, "1"),
+    )
+    scene()
+  })
+}
+
+// These are the first section's.
+fn sheets_and_spare(quantity: Int, safety: Int, made_as: Str = flyer) -> (Int, Int) {
+  reply = estimate(quantity, at_safety(safety, made_as))
+  (reply.int_at("sections.0.sheets"), reply.int_at("sections.0.spare"))
+}
+
+test "a small order gets ten spare sheets at any safety above 0, which its steps don't count" {
+  with_digital_shop(() => {
+    expect estimate(50, flyer).json_at("papers") == `[{"paper_id":1,"sheets":51,"spare":0}]`
+    expect sheets_and_spare(50, 0) == (51, 0)
+    expect estimate(50, at_safety(each(1, 90), flyer)).json_at("sections.0")
+      == `{"name":"flyer","paper_id":1,"sheets":61,"spare":10,"steps":[{"machine_id":1,`
+        + `"good":50,"spoiled":1,"loss":{"setup":0,"running_percent":1.0000},`
+        + `"basis":"starting","runs":0,"margin_percent":25}]}`
+  })
+}
+
+test "an order of up to 250 is small, and a large one doesn't need ten spare sheets" {
+  with_digital_shop(() => {
+    expect [1, 250, 1000, 5000].map(quantity => sheets_and_spare(quantity, 90))
+      == [(12, 10), (263, 10), (1013, 3), (5063, 13)]
+  })
+}
+
+test "an order of over 250 gets no fewer sheets than one of 250" {
+  with_digital_shop(() => {
+    expect [251, 258, 259, 260].map(quantity => sheets_and_spare(quantity, 90))
+      == [(263, 9), (263, 2), (263, 1), (264, 1)]
+    expect sheets_and_spare(251, 0) == (254, 0)
+    job = start_job(251, at_safety(90, flyer))
+    expect admin().get("/jobs/{job}").int_at("sections.0.sheets") == 263
+
+    four_up = flyer.replace(`"machine_id": 1`, `"machine_id": 1, "cut_into": 4`)
+    expect [250, 251, 288, 289, 293].map(quantity => sheets_and_spare(quantity, 90, four_up))
+      == [(74, 10), (74, 10), (74, 1), (74, 0), (75, 0)]
+  })
+}
+
+test "ten spare sheets aren't added to a margin that has them, but are where nothing is lost" {
+  with_digital_shop(() => {
+    on_offset = flyer.replace(`"machine_id": 1`, `"machine_id": 2`)
+    expect sheets_and_spare(50, 90, on_offset) == (177, 26)
+
+    _ = admin().put("/machines/1", machine_json("Digital", 0, "0"))
+    expect sheets_and_spare(50, 90) == (60, 10)
+    expect estimate(50, at_safety(90, flyer)).int_at("sections.0.steps.0.margin_percent") == 0
+  })
+}
+
+const book_with_plates: Str = """
+  "sections": [
+    \{"name": "cover", "paper_id": 2, "steps": [\{"machine_id": 1, "cut_into": 4}]},
+    \{"name": "text", "paper_id": 1, "per_book": 2, "steps": [\{"machine_id": 1}]},
+    \{"name": "plates", "paper_id": 1, "steps": [\{"machine_id": 2}]}],
+  "binding": \{"paper_id": 1, "steps": [\{"machine_id": 3}]}
+  """
+
+test "each section of a small book has ten blank sheets spare, whatever its cuts and its share" {
+  with_digital_shop(() => {
+    reply = estimate(100, at_safety(90, book_with_plates))
+    expect [0, 1, 2].map(at => reply.int_at("sections.{at}.sheets")) == [37, 219, 233]
+    expect [0, 1, 2].map(at => reply.int_at("sections.{at}.spare")) == [10, 10, 27]
+    expect reply.json_at("papers")
+      == `[{"paper_id":2,"sheets":37,"spare":10},{"paper_id":1,"sheets":452,"spare":37}]`
+    expect ["good", "spoiled", "margin_percent"].map(field => reply.int_at("binding.0.{field}"))
+      == [100, 5, 25]
+
+    job = admin().get("/jobs/{start_job(100, at_safety(90, book_with_plates))}")
+    expect [0, 1, 2].map(at => job.int_at("sections.{at}.sheets")) == [37, 219, 233]
+  })
+}
+
+test "a small job is issued its ten spare sheets, and can use them up without a warning" {
+  with_digital_shop(() => {
+    job = start_job(50, at_safety(90, flyer))
+    shown = admin().get("/jobs/{job}")
+    expect shown.int_at("sections.0.sheets") == 61 and shown.int_at("expected") == 60
+    expect warnings_in(report(job, 1, 0, 10)) == ("enough", [], [])
+    expect warnings_in(report(job, 1, 0, 1)) == ("short", [1], [1])
+  })
+}
+
+test "raising a small job's safety doesn't ask for ten spare sheets" {
+  with_digital_shop(() => {
+    job = start_job(50, flyer)
+    expect admin().get("/jobs/{job}").int_at("sections.0.sheets") == 51
+    safer = set_safety(job, 90)
+    expect safer.int_at("sections.0.sheets") == 51
+    expect safer.text_at("status") == "enough" and safer.json_at("top_ups") == "[]"
+  })
+}
+
+test "a small order has ten spare sheets where a learned margin adds nothing" {
+  with_digital_shop(() => {
+    for spoiled in [1, 1, 1, 2, 2] { print_flyers(50, spoiled) }
+    expect margin_at(100) == 100
+    expect sheets_and_spare(50, 100) == (61, 10)
+  })
+}
+
+test "the limit on a section's sheets counts a small order's ten" {
+  with_digital_shop(() => {
+    _ = admin().put("/machines/1", machine_json("Digital", 1, "0"))
+    job = start_job(1, flyer)
+    for _ in 0..5 {
+      _ = issue(job, "flyer", 100_000_000)
+      _ = report(job, 1, 50, 99_999_741, ends_run: true)
+    }
+
+    expect sheets_and_spare(249, 90) == (100_000_000, 10)
+    for quantity in [250, 251] {
+      expect sheets_and_spare(quantity, 0) == (99_999_741 + quantity, 0)
+      refused = estimate(quantity, at_safety(90, flyer))
+      expect refused.status() == 422 and refused.text_at("code") == "too_many_sheets"
+      expect admin().post("/jobs", job_json(quantity, at_safety(90, flyer))).body == refused.body
+    }
   })
 }
 
