@@ -1290,6 +1290,50 @@ test "the limit on a section's sheets counts a small order's ten" {
   })
 }
 
+type SlightLoss = Int where 0 <= it <= 8
+type Several = Int where 1 <= it <= 4
+type ShortOrder = Int where 1 <= it <= 300
+
+test "estimates on both sides of 250 agree with piles that are moved by hand, and never shrink" (
+  drawn_losses: [(Handful, SlightLoss); 3],
+  cut_into: Several,
+  per_book: Several,
+  drawn_quantity: ShortOrder,
+  safety: Safety,
+) {
+  set_time_limit(5m)
+  made_as = book_with_plates
+    .replace(`"cut_into": 4`, "\"cut_into\": {cut_into}")
+    .replace(`"per_book": 2`, "\"per_book\": {per_book}")
+  made = json.decode<Layout>("\{{made_as}}")
+  with_digital_shop(() => {
+    var ordinary = Map<Int, Loss>()
+    for at, (setup, percent) in drawn_losses {
+      body = machine_json("machine {at}", setup, "{percent}")
+      reply = admin().put("/machines/{at + 1}", body)
+      ordinary[at + 1] = json.decode<Loss>(reply.json_at("starting_loss"))
+    }
+
+    margin_percent = if safety > 0 { 25 } else { 0 }
+    var for_smaller_order = [0; 3]
+    for quantity in [Int(drawn_quantity), 250, 251, 250 + drawn_quantity].sorted() {
+      reply = estimate(quantity, at_safety(safety, made_as))
+      for at in 0..3 {
+        usual = model.fewest_sheets(made, at, quantity, pairing => ordinary[pairing.machine_id])
+        var sheets = model.fewest_sheets(made, at, quantity, pairing => {
+          model.raised(ordinary[pairing.machine_id], margin_percent)
+        })
+
+        if safety > 0 and quantity <= 250 { sheets = max(sheets, usual + 10) }
+        sheets = max(sheets, for_smaller_order[at])
+        expect reply.int_at("sections.{at}.sheets") == sheets
+        expect reply.int_at("sections.{at}.spare") == sheets - usual
+        for_smaller_order[at] = sheets
+      }
+    }
+  })
+}
+
 // ## The server against a model
 
 // An entry as the server lists it.

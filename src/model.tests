@@ -159,3 +159,27 @@ pub fn raised(loss: Loss, margin: Int) -> Loss {
     running_percent: Percent.units(rate + (rate * margin + 99) / 100),
   }
 }
+
+// Returns the fewest sheets with which a section fills the order, if the others have plenty.
+pub fn fewest_sheets(
+  layout: Layout,
+  section: Size,
+  quantity: Int,
+  loss_of: fn(Pairing) -> Loss,
+) -> Int {
+  alone = Job.new(Layout { ..layout, sections: [layout.sections[section]] })
+  var too_few = 0, enough = 1
+  while alone.books_from(enough, loss_of) < quantity { enough *= 2 }
+  while enough - too_few > 1 {
+    middle = (too_few + enough) / 2
+    if alone.books_from(middle, loss_of) < quantity { too_few = middle } else { enough = middle }
+  }
+
+  enough
+}
+
+fn Job.books_from(self, sheets: Int, loss_of: fn(Pairing) -> Loss) -> Int {
+  var job = copy self
+  job.issue(0, sheets)
+  job.finish(loss_of)
+}
