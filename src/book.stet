@@ -262,6 +262,19 @@ pub proof fn larger_order_never_needs_less(book: Book, smaller: Count, larger: C
   }
 }
 
+pub proof fn more_sheets_never_give_less(fewer: Count, more: Count) {
+  require fewer <= more
+
+  claim every section: Section, binding: Line {
+    books_from(section, binding, fewer) <= books_from(section, binding, more)
+  } by {
+    spec fewer_sets = output_of(section.line, fewer) / section.per_book
+    spec more_sets = output_of(section.line, more) / section.per_book
+    line.more_never_gives_less(section.line, fewer, more)
+    line.more_never_gives_less(binding, fewer_sets, more_sets)
+  }
+}
+
 pub proof fn worse_losses_never_give_more(better: Book, worse: Book, at: Size, sheets: Count) {
   require at < better.sections.size, at < worse.sections.size
   require better.sections[at].per_book == worse.sections[at].per_book

@@ -30,10 +30,40 @@ pub fn plan_order(
   safety: Safety,
   expected: Losses,
 ) -> OrderPlan {
+  spec safe = book_of(layout, safety, expected)
+  spec ordinary = book_of(layout, 0, expected)
+
+  // An order is refused for these two reasons, and for no other.
+  claim fails
+    == (not layout.binds_its_own_paper() or any at in 0..layout.sections.size {
+      not is_ample(max_amount, at, quantity, safety, safe, ordinary)
+    })
+
+  // Each section gets the fewest sheets that are ample, and its steps don't count the added ones.
+  claim if succeeds {
+    result.sheets.size == layout.sections.size and every at, given in result.sheets {
+      every sheets: Count {
+        is_ample(sheets, at, quantity, safety, safe, ordinary) == (sheets >= given)
+      }
+    }
+  }
+
+  claim if succeeds { has_right_passes(result.fewest, safe, quantity) }
+
+  // No section runs out if every machine spoils its safe loss, or gets more than can be issued.
+  claim if succeeds {
+    every at, section in safe.sections {
+      books_from(section, safe.binding, result.sheets[at]) >= quantity
+        and result.sheets[at] <= max_amount
+    }
+  }
+
   fewest = plan_fewest(layout, quantity, safety, expected)
   if safety == 0 {
     return OrderPlan { sheets: fewest.sections.map(section => section.supply), fewest }
   }
+
+  proof book.more_sheets_never_give_less(max_amount - least_spare, max_amount)
 
   // A large order keeps the floor of the largest small one, or it could get fewer sheets than that.
   small = plan_fewest(layout, min(quantity, largest_small_order), 0, expected)
@@ -43,6 +73,24 @@ pub fn plan_order(
 
   if sheets.any(count => count > max_amount) { fail too_many_sheets() }
   OrderPlan { fewest, sheets }
+}
+
+// That many sheets of the section at `at` fill the order by the safe losses. At a safety above 0,
+// ten fewer would fill it by the ordinary ones, or make 250 books of a larger order.
+spec fn is_ample(
+  sheets: Int,
+  at: Int,
+  quantity: Int,
+  safety: Int,
+  safe: Book,
+  ordinary: Book,
+) -> Bool {
+  safe.sections.get(at) is some(safe_section)
+    and ordinary.sections.get(at) is some(section)
+    and books_from(safe_section, safe.binding, sheets) >= quantity
+    and if safety > 0 {
+      sheets >= 10 and books_from(section, ordinary.binding, sheets - 10) >= min(quantity, 250)
+    }
 }
 
 // Plans the fewest sheets that fill an order by the safe losses.
@@ -100,20 +148,18 @@ pub proof fn asking_more_never_gets_less(
   larger: Quantity,
   lower: Safety,
   higher: Safety,
-  less: BookPlan,
-  more: BookPlan,
+  less: OrderPlan,
+  more: OrderPlan,
 ) {
   require smaller <= larger, lower <= higher
-  require book_of(layout, lower, expected).plan(smaller) == less
-  require book_of(layout, higher, expected).plan(larger) == more
+  require plan_order(layout, smaller, lower, expected) returns planned and planned == less
+  require plan_order(layout, larger, higher, expected) returns planned and planned == more
 
-  claim every at in 0..layout.sections.size {
-    less.sections[at].supply <= more.sections[at].supply
-  } by {
+  claim every at in 0..layout.sections.size { less.sheets[at] <= more.sheets[at] } by {
     spec better = book_of(layout, lower, expected)
     spec worse = book_of(layout, higher, expected)
     losses.higher_safety_never_lowers_loss(expected, lower, higher)
-    book.worse_losses_never_give_more(better, worse, at, more.sections[at].supply)
+    book.worse_losses_never_give_more(better, worse, at, more.sheets[at])
   }
 }
 
@@ -155,6 +201,10 @@ fn estimate(_: SignedIn<Text>, edit tx: Tx, order: Order) -> Estimate {
   }
 
   claim if succeeds { last show_plan returned shown and shown == result }
+
+  claim if succeeds and order.safety > 0 and order.quantity <= 250 {
+    every section in result.sections { section.spare >= 10 }
+  }
 
   layout = order.layout.value
   expected = losses.load(edit tx, layout.pairings())
