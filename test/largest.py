@@ -153,6 +153,25 @@ def test_largest_job():
     )
 
 
+def test_small_order_of_the_largest_layout():
+    steps = [{"machine_id": add_machine(f"flawless {n}", 0, 0)} for n in range(10)]
+    sections = [
+        {"name": f"{n}", "paper_id": add_paper(f"stock {n}"), "per_book": 1000, "steps": steps}
+        for n in range(100)
+    ]
+    order = {
+        "quantity": 250,
+        "safety": 100,
+        "sections": sections,
+        "binding": {"paper_id": sections[0]["paper_id"], "steps": steps},
+    }
+
+    estimate = ok("POST", "/estimates", order)
+    assert [(p["sheets"], p["spare"]) for p in estimate["papers"]] == [(250_010, 10)] * 100
+    job = ok("POST", "/jobs", {"name": "small", **order})
+    assert [s["sheets"] for s in job["sections"]] == [250_010] * 100
+
+
 def test_most_cuts_and_worst_losses():
     machine, paper = add_machine("wrecker", 1, 100), add_paper("tissue")
     steps = [{"machine_id": machine, "cut_into": 1000}] + [{"machine_id": machine}] * 9
@@ -221,6 +240,7 @@ try:
     for port in PORTS:
         wait_until_up(port)
     test_largest_job()
+    test_small_order_of_the_largest_layout()
     test_most_cuts_and_worst_losses()
     test_two_copies_share_one_job()
     test_two_copies_share_many_names()
