@@ -102,22 +102,30 @@ Counts can't always tell a wreck from a real change, so the rule has limits:
 
 The *safe loss* has both parts raised by the margin, and rounded up: the setup to a whole piece, and the running percentage to four places. An estimate's `sheets`, `good` and `spoiled` use the safe losses, but the `loss` that it shows is the ordinary one. `spare` is how many of the sheets are beyond what safety 0 would give.
 
+A *small order* has a `quantity` of 250 or less. At any safety above 0, each of its sections gets at least 10 spare sheets, even if the machines lose nothing. So on a press at 0 and 1%, 50 flyers get 51 sheets at safety 0, and 61 at 90.
+- They're blank sheets, whatever the cuts and `per_book`. They count in `sheets` and `spare`, and toward the limit on a section's sheets, but not in any step's `good` or `spoiled`.
+- A new job is issued them, and they're there to be used up. Shortages and top-ups have no minimum.
+- A larger order needn't have ten spare, but no section gets fewer sheets than it would for 250. On that press at safety 90, every order from 250 to 259 gets 263 sheets, and 1,000 get 1,013, with 3 spare.
+
 A job's `status`, `expected` and `shortages` use the ordinary losses. Its `top_ups` list each section that isn't enough by those, or isn't enough by today's safe ones, so a section can need one without being short. A top-up's `sheets` are the fewest that make the section enough by both, or null if that's too many to count. Issue them in place of the shortage's sheets. A closed job has none.
 
 ## Limits
 - **Safety applies to each step,** so it isn't the chance that a job finishes.
 - **A high safety allows for any bad run that's learned from.** If five runs of 1,000 spoil 108 to 143, and two spoil 500 and 600, the margin is 9 at safety 70, and 279 at 80.
 - **The margin can be too small for an order far longer than any run.** It's learned from all that each run spoiled, which in a short run is mostly setup.
+- **A margin can add nothing to a very short run or reprint.** It's measured against whole pieces, but raises the loss before that's rounded. After five runs of 50 good that spoil 1, 1, 1, 2 and 2, a press that started at 0 and 1% has a margin of 100 at safety 100, yet a run of 50 is still allowed one spoiled sheet. A new order of 50 has its ten spare, and gets 61 sheets, but a top-up to reprint 50 is only 51.
 - **One run can decide the running loss,** if it's the only one of its length. After 29 runs of 500 good and 110 spoiled, a press has 100 and 2%. One run of 1,000 and 110 makes that 110 and 0%, so an order of 100,000 gets 100,110 sheets in place of 102,100. The counts can't tell that run's luck from a real running loss, and holding to the starting proportions is worse when those are wrong.
 - **Accounts aren't listed or shut off.** To end someone's token, replace it with `POST /accounts/:id/token`, so keep a note of each account's number.
 - **One caller's load isn't limited,** since everyone with a token works in the shop. With a page of the largest jobs, 40 listings at once held up a pallet for about 6 seconds.
 
 ## What's proved
 **Estimates,** from an order to the figures in its reply, given the fit of each machine on each paper:
-- Each section gets the fewest sheets that fill the order if every machine spoils its safe loss. Its `spare` is those beyond what safety 0 gives. Each paper is listed once, with the totals of its sections' sheets and spares.
+- Each section's sheets fill the order if every machine spoils its safe loss. At a safety above 0, each section of a small order has at least 10 spare.
+- A section gets the fewest sheets that fill the order that way, unless the safety is above 0 and its floor is higher, when it gets just that. The floor is 10 more than safety 0 gives for the order, or for 250 if the order is larger.
+- A section's `spare` is its sheets beyond what safety 0 gives. Each paper is listed once, with the totals of its sections' sheets and spares.
 - Each step makes the fewest good pieces that supply the next. Its spoilage is rounded up, by less than one piece.
 - With the same fits, neither a higher safety nor a larger order ever gets a smaller estimate for any section.
-- The planner refuses an order exactly when its binding names a paper that no section has, or 100,000,000 sheets aren't enough for a section.
+- The planner refuses an order exactly when its binding names a paper that no section has, or 100,000,000 sheets aren't enough for a section or its floor.
 
 **Jobs,** from the entries that were read from the database, and given the same fits:
 - Each entry is replayed once, in the order that it was read. A machine's counts are the totals of its pallets, and a section's sheets are those that it was issued and didn't return.
@@ -150,7 +158,7 @@ The proofs cover the calls that return. That totals don't overflow follows from 
 - Finding a machine's latest 30 runs on a paper, filing their fit under that machine and paper, its `basis`, and how close a fit is.
 - That a whole job at safety 0 that goes as estimated is never warned, while the losses stay the same. At a higher safety it can be, since the ordinary loss rounds the rest of an open run up afresh.
 - That issuing a top-up clears it and its section's shortage, that top-ups are shown in the job's order, and that setting a job's safety leaves its entries alone.
-- That a new job is issued the paper of its estimate, which jobs are listed, the steps and sections that `GET /jobs/:id` shows, and the loss and margin that are shown by their route and beside each step of an estimate.
+- That a new job is issued the paper of its estimate, with its spare sheets, which jobs are listed, the steps and sections that `GET /jobs/:id` shows, and the loss and margin that are shown by their route and beside each step of an estimate.
 - Refusing a malformed order or safety, an unknown machine, paper, step or section, an entry for a closed or full job, and a safety for a closed one.
 - That a correction which leaves out a field is refused, and changes nothing.
 - That a name is refused just when it's taken, even if requests arrive at once, and that stored twins stay apart.
