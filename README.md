@@ -119,39 +119,42 @@ A job's `status`, `expected` and `shortages` use the ordinary losses. Its `top_u
 - **One caller's load isn't limited,** since everyone with a token works in the shop. With a page of the largest jobs, 40 listings at once held up a pallet for about 6 seconds.
 
 ## What's proved
-**Estimates,** from an order to the figures in its reply, given the fit of each machine on each paper:
-- Each section's sheets fill the order if every machine spoils its safe loss. At a safety above 0, each section of a small order has at least 10 spare.
-- A section gets the fewest sheets that fill the order that way, unless the safety is above 0 and its floor is higher, when it gets just that. The floor is 10 more than safety 0 gives for the order, or for 250 if the order is larger.
+A *fit* is the loss that's learned for a machine on a paper, with the runs that it's from.
+
+**Estimates,** from an order to the figures in its reply, given the fits:
+- Each section's sheets fill the order if every step takes one run, and spoils its safe loss. At a safety above 0, each section of a small order has at least 10 spare.
+- A section gets the fewest sheets that fill the order that way. At a safety above 0, it gets its *minimum* if that's more. The minimum is 10 more than safety 0 gives for the order, or for 250 if the order is larger.
 - A section's `spare` is its sheets beyond what safety 0 gives. Each paper is listed once, with the totals of its sections' sheets and spares.
 - Each step makes the fewest good pieces that supply the next. Its spoilage is rounded up, by less than one piece.
 - With the same fits, neither a higher safety nor a larger order ever gets a smaller estimate for any section.
-- The planner refuses an order exactly when its binding names a paper that no section has, or 100,000,000 sheets aren't enough for a section or its floor.
+- A well-formed order can be planned unless its binding names a paper that no section has, or a section would get over 100,000,000 sheets. Those orders are refused.
 
-**Jobs,** from the entries that were read from the database, and given the same fits:
-- Each entry is replayed once, in the order that it was read. A machine's counts are the totals of its pallets, and a section's sheets are those that it was issued and didn't return.
-- A pallet is counted exactly when that many pieces are waiting at its step. So no machine has used more than reached it through the cuts before it, and every gathered set had its full share of every section.
+**Jobs,** from a list of entries to the job's figures, given the fits. Saving each entry as it was sent, putting them all on that list, and copying the figures into the reply are only tested.
+- Each entry on the list is counted once, in order. A machine's counts are the totals of its pallets, and a section's sheets are those that it was issued and didn't return.
+- A pallet is counted exactly when at least that many pieces are waiting at its step. So no machine has used more than reached it through the cuts before it, and every gathered set had its full share of every section.
 - The finished books are those that came off the binding, or without one, the whole sets that the scarcest section allows.
 - A run's counts are those of a step's pallets, up to one that ends it or to the job's closing. No piece is in two runs, or in none.
 - An entry of zero that doesn't end a run changes neither the job's counts nor its runs.
 - A forecast counts each waiting piece once, where it is. It allows each step the loss of its own machine and paper, less the setup that its open run has been through. A run that has spoiled just what's expected so far is rounded up once, and not again for what's left of it.
-- The expected number of books is what the scarcest section is enough for, and is never less than the number finished. A running job is `short` exactly when it's expected to miss its quantity, and `complete` exactly when that many are finished.
+- A running job's `expected` is the books that its scarcest section is enough for, and is never less than the number finished. It's `short` exactly when it's expected to miss its quantity, and `complete` exactly when that many are finished.
 - A section of a running job is named in a shortage exactly when it isn't enough for the order. The shortage has the books that it's enough for, and the fewest sheets that make it enough. Those are null only if that reprint is too large to count.
 - A section of a running job has a top-up exactly when it isn't enough by the ordinary losses, or by the safe ones at the job's safety. That's the fewest sheets that make it enough by both, and is null only if they're too many to count by one of them. A closed job has none.
-- A job's status, expected books and shortages are the same at any safety.
-- Each route that records or corrects an entry locks the job first, and doesn't succeed without replaying it and storing its runs. Closing and reopening store them too. Runs are only stored under the job's lock, and from its latest replay since that was taken. Every route forecasts a job from its own latest replay. These proofs are of which functions are called, and not of what their SQL does.
+- With the same entries, a job's status, expected books and shortages are the same at any safety.
+- Recording or correcting a pallet or more paper locks the job first, and only succeeds after recounting the job and storing its runs. Runs are only stored from a recount under that lock, and every forecast uses its own job's latest recount. This proves which functions are called, and not what their SQL does.
 
 **Losses,** given a machine's latest runs and its starting loss:
 - The fit is exactly the one that the other runs give without the wreck, however bad that was. With no wreck, every run is fitted.
-- A fitted loss allows for all that most of the fitted runs spoiled. At least half of those runs spoiled as many pieces as its setup loss, and at least half spoiled as large a share as its running loss, rounded up to four places.
-- So among three or more fitted runs, no one of them takes either loss past what another bears out. Nothing is proved about how spoilage is split between the two losses, and one run can skew that, as "Wrecks" says.
+- More than half of the fitted runs spoiled no more than the loss allows them.
+- At least half spoiled as many pieces as the setup loss, and at least half spoiled as large a share as the running loss, rounded up to four places. So among three or more fitted runs, one bad run can't raise either loss past what another bears out.
+- It isn't proved that the loss suits an order of any particular size. One run can skew the split between the two losses, as "Wrecks" says. And if most runs spoiled nothing, however short they were, both losses are zero, whatever the long runs spoiled.
 
 **Margins,** given a fit:
-- The margin is the one that "Safety" describes, from the fitted runs alone. A higher safety never lowers it.
+- The margin is the one that "Safety" describes, from the fitted runs alone. A higher safety never lowers it. Where both losses are zero it's 0, so even safety 100 then allows for no spoilage.
 - The safe loss is the fitted one raised by that margin, and rounded up as "Safety" says. It's never less than the ordinary loss, and at safety 0 it's the same.
 
 **Names:** no route writes a paper or a machine without first taking the lock on names, in the same transaction. That's a proof of which functions are called. The lock's SQL, and comparing the names, are only tested.
 
-The proofs cover the calls that return. That totals don't overflow follows from the limits in NOTES.md, and is checked at run time.
+The proofs cover the answers that are given, and don't rule out a request that fails with a server error. That totals don't overflow follows from the limits in NOTES.md, and is checked at run time.
 
 ## What's only tested
 - The SQL: saving entries, reading them in order, the lock, and that the stored runs agree with the entries. Drawn sequences of pallets, paper, corrections, changes of safety, closing and reopening are compared with the model in src/model.tests.
@@ -160,6 +163,7 @@ The proofs cover the calls that return. That totals don't overflow follows from 
 - That issuing a top-up clears it and its section's shortage, that top-ups are shown in the job's order, and that setting a job's safety leaves its entries alone.
 - That a new job is issued the paper of its estimate, with its spare sheets, which jobs are listed, the steps and sections that `GET /jobs/:id` shows, and the loss and margin that are shown by their route and beside each step of an estimate.
 - Refusing a malformed order or safety, an unknown machine, paper, step or section, an entry for a closed or full job, and a safety for a closed one.
+- That the close route closes a job, and that the reopen route reopens it.
 - That a correction which leaves out a field is refused, and changes nothing.
 - That a name is refused just when it's taken, even if requests arrive at once, and that stored twins stay apart.
 - The JSON, roles, retries, and operators who act at once.
