@@ -1334,6 +1334,81 @@ test "estimates on both sides of 250 agree with piles that are moved by hand, an
   })
 }
 
+// ## Short runs
+
+fn print_runs(times: Int, good: Int, spoiled: Int) {
+  for _ in 0..times { print_flyers(good, spoiled) }
+}
+
+test "clean short runs don't erase the loss that the long runs show" {
+  set_time_limit(120s)
+  with_digital_shop(() => {
+    print_runs(14, 10_000, 100)
+    print_runs(16, 25, 0)
+    expect loss_of(1, 1) == "0, 0.9972, fitted, 30"
+    for safety in [0, 90, 100] { expect sheets_and_spare(10_000, safety) == (10_100, 0) }
+  })
+}
+
+test "if just half of the runs are clean, they're fitted by medians" {
+  set_time_limit(120s)
+  with_digital_shop(() => {
+    print_runs(15, 10_000, 100)
+    print_runs(15, 25, 0)
+    expect loss_of(1, 1) == "0, 1.0000, fitted, 30"
+  })
+}
+
+test "short runs that are mostly clean teach the share that they spoiled in all" {
+  set_time_limit(120s)
+  with_digital_shop(() => {
+    print_runs(18, 50, 0)
+    print_runs(12, 50, 1)
+    expect loss_of(1, 1) == "0, 0.8000, scaled, 30"
+    expect sheets_for(10_000) == 10_080
+  })
+}
+
+test "a clean run of under 1,000 leaves the starting loss, and still has a margin" {
+  with_digital_shop(() => {
+    print_flyers(each(25, 999), 0)
+    expect loss_of(1, 1) == "0, 1.0000, starting, 1"
+    expect sheets_for(10_000) == 10_100 and sheets_and_spare(10_000, 90) == (10_125, 25)
+  })
+}
+
+test "a clean short run leaves the starting setup too" {
+  with_shop(() => {
+    print_flyers(25, 0)
+    expect sheets_for(10_000) == 10_300
+  })
+}
+
+test "a clean run of 1,000 takes the loss to nothing" {
+  with_digital_shop(() => {
+    print_flyers(1000, 0)
+    expect loss_of(1, 1) == "0, 0.0000, scaled, 1"
+  })
+}
+
+test "a wreck's pieces don't count toward the 1,000" {
+  with_digital_shop(() => {
+    print_runs(2, 25, 0)
+    print_flyers(10_000, 100)
+    expect loss_of(1, 1) == "0, 1.0000, starting, 2"
+    expect sheets_for(10_000) == 10_100
+  })
+}
+
+test "runs that leave the starting loss still teach its margin" {
+  with_digital_shop(() => {
+    print_runs(5, 25, 0)
+    expect loss_of(1, 1) == "0, 1.0000, starting, 5" and margin_at(100) == 0
+    print_runs(2, 25, 3)
+    expect loss_of(1, 1) == "0, 1.0000, starting, 7" and margin_at(100) == 200
+  })
+}
+
 // ## The server against a model
 
 // An entry as the server lists it.
