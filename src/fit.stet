@@ -26,15 +26,22 @@ pub fn fit(runs: [Run], starting: Loss) -> Fit {
     result == fit_all(runs, starting)
   }
 
+  // A machine that's expected to spoil something isn't left with no allowance on little evidence.
+  claim if is_nothing(result.loss) and not is_nothing(starting) {
+    result.runs.sum(run => run.good) >= 1000 and every run in result.runs { run.spoiled == 0 }
+  }
+
   wreck = find_wreck(runs, starting) else return fit_all(runs, starting)
   fit_all(runs[..wreck] + runs[wreck + 1..], starting)
 }
+
+spec fn is_nothing(loss: Loss) -> Bool { loss.setup == 0 and loss.millionths() == 0 }
 
 // A run's score is what it spoiled, divided by what the starting loss expects it to. A wreck scores
 // more than twice every other run. The fractions are cross-multiplied, to compare them exactly.
 spec fn is_wreck(runs: [Run], at: Int, starting: Loss) -> Bool {
   runs.size >= 3
-    and (starting.setup > 0 or starting.millionths() > 0)
+    and not is_nothing(starting)
     and 0 <= at < runs.size
     and every other in 0..runs.size {
       other == at
@@ -85,8 +92,18 @@ fn predicted(run: Run, starting: Loss) -> Count {
 }
 
 fn fit_all(runs: [Run], starting: Loss) -> Fit {
+  spec is_mostly_clean = runs.count(run => run.spoiled == 0) * 2 > runs.size
+  spec all_good = runs.sum(run => run.good)
+  spec all_spoiled = runs.sum(run => run.spoiled)
+
   claim result.runs == runs
-  claim if runs.is_empty() { result.loss == starting }
+  claim if runs.is_empty() or (is_mostly_clean and all_good < 1000) {
+    result.loss == starting and result.basis == :starting
+  }
+
+  claim if is_mostly_clean and all_good >= 1000 {
+    result.loss.setup == 0 and result.loss.millionths() == (all_spoiled * whole).ceil_div(all_good)
+  }
 
   // It allows for all that most of the runs spoiled.
   claim if not runs.is_empty() {
