@@ -10,13 +10,14 @@
 4. With the same runs, neither a higher safety nor a larger order ever gets a smaller estimate for any section.
 5. A running job is warned exactly when it no longer has enough by the ordinary losses. The warning names each section to reprint, and the fewest sheets that make it enough.
 6. A pallet is never lost or counted twice, even if operators report at once, or retry within a day under the same `Idempotency-Key`.
-7. Each ordinary loss is limited by all that the fitted runs spoiled. At least half of them spoiled as many pieces as the setup loss. At least half spoiled as large a percentage of their good pieces, rounded up to four places, as the running loss. More than half spoiled no more than the two losses together allow. So where three or more runs are fitted, no one run takes either loss past what another bears out. Nothing keeps the split between the two: one run that's learned from can move the whole setup into the running loss, so that small orders run short, or the whole running loss into the setup, so that large ones do.
+7. More than half of the fitted runs spoiled no more than the two ordinary losses together allow. Unless more than half spoiled nothing, each loss is also limited by all that they spoiled. At least half of them spoiled as many pieces as the setup loss. At least half spoiled as large a percentage of their good pieces, rounded up to four places, as the running loss. So where three or more such runs are fitted, no one run takes either loss past what another bears out. Nothing keeps the split between the two: one run that's learned from can move the whole setup into the running loss, so that small orders run short, or the whole running loss into the setup, so that large ones do.
 8. Every loss, margin, estimate, reprint and top-up uses the fit that the other runs give without the wreck, however bad it was. With no wreck, all of the latest 30 runs are fitted. README.md says what a wreck is.
 9. A correction never ends or reopens a run unless it says so.
 10. No request gives a paper or a machine a new name that another of its kind has, even if several arrive at once. README.md says when two names are the same.
 11. Issuing a top-up clears it, and that section's shortage.
 12. Changing a job's safety never changes its status or shortages.
 13. At a safety above 0, every section of an estimate for 250 or fewer has at least 10 spare sheets.
+14. A loss that starts above nothing falls to nothing only if its fitted runs made at least 1,000 good pieces and spoiled none.
 
 ## Other rules
 - A `safety` that's null or empty isn't one that was left out, so it gets 400.

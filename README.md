@@ -81,7 +81,14 @@ An older database may hold twins, such as "Silk" and "Silk ". They stay apart, e
 - A step's counts are of what was fed to it. Each good piece then becomes `cut_into` pieces, so a cutter that makes 400 covers from 100 sheets reports 100 good.
 - The binding is counted in sets. Each set, good or spoiled, takes `per_book` pieces from every section. Without a `binding`, each whole set is a finished book.
 - A *run* is a step's pallets up to one with `ends_run`. To make `good` pieces, a run is expected to spoil `setup`, plus `running_percent` of `good`, rounded up.
-- Losses are fitted by medians to a machine's latest 30 runs on a paper, leaving out any wreck. The `basis` is `starting` before any run, `scaled` while the runs can't tell the two losses apart, and then `fitted`.
+- Losses are fitted by medians to a machine's latest 30 runs on a paper, leaving out any wreck. The `basis` is `starting` while the starting loss stands, `scaled` while the runs can't tell the two losses apart, and then `fitted`.
+
+## Short runs
+Pieces are spoiled whole, so the median of short runs says little about a loss. These histories go by their totals instead.
+
+A run is *clean* if it spoiled nothing. Where more than half of the fitted runs are clean:
+- If the fitted runs made fewer than 1,000 good pieces in all, the starting loss stands. They still count for `runs` and the margin.
+- Otherwise there's no setup, and the running loss is all that they spoiled, as a percentage of all their good pieces, rounded up to four places. So 14 runs of 10,000 good and 100 spoiled, with 16 clean runs of 25, give 0 and 0.9972%.
 
 ## Wrecks
 A run's *score* is what it spoiled, divided by the whole pieces that the machine's starting loss expects it to spoil for its good count. Among a machine's latest 30 runs on a paper, a run is a *wreck* if its score is more than twice that of every other. Scores are compared exactly, and exactly twice isn't a wreck. There's no wreck with fewer than three runs, or when both starting losses are zero.

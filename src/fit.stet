@@ -1,5 +1,6 @@
 // Fits a setup loss and a running loss to a machine's runs on one paper, leaving out any wreck. It
 // goes by medians (the Theil-Sen line), which the bad runs that remain sway less than averages.
+// Where runs spoil too few pieces for a median to measure the loss, it goes by their totals.
 import ./loss { Count, Loss, Percent, whole }
 
 // Far more than a job's entries can add up to, and few enough that their millionths fit in an Int.
@@ -8,13 +9,16 @@ pub type Total = Int where 0 <= it <= 9_000_000_000_000
 // A run that made nothing never finished its setup, so it says nothing about either loss.
 pub data Run { good: Total, spoiled: Total } where good >= 1
 
-// - `starting`: there are no runs, so it's the machine's starting loss.
-// - `scaled`: the runs can't tell the two losses apart, so they keep their starting proportions.
+// - `starting`: there's too little to learn from, so it's the machine's starting loss.
+// - `scaled`: the runs can't tell the two losses apart.
 // - `fitted`: both come from the runs.
 pub type Basis = starting | scaled | fitted
 
 // `runs` are those that the loss is fitted to.
 pub data Fit { loss: Loss, basis: Basis, runs: List<Run> }
+
+// A machine that does spoil some can make fewer good pieces than this without showing it.
+const enough_good = 1000
 
 pub fn fit(runs: [Run], starting: Loss) -> Fit {
   // A wreck has no say: the answer is the one that the other runs give.
@@ -92,16 +96,16 @@ fn predicted(run: Run, starting: Loss) -> Count {
 }
 
 fn fit_all(runs: [Run], starting: Loss) -> Fit {
-  spec is_mostly_clean = runs.count(run => run.spoiled == 0) * 2 > runs.size
+  spec most_are_clean = runs.count(run => run.spoiled == 0) * 2 > runs.size
   spec all_good = runs.sum(run => run.good)
   spec all_spoiled = runs.sum(run => run.spoiled)
 
   claim result.runs == runs
-  claim if runs.is_empty() or (is_mostly_clean and all_good < 1000) {
+  claim if runs.is_empty() or (most_are_clean and all_good < 1000) {
     result.loss == starting and result.basis == :starting
   }
 
-  claim if is_mostly_clean and all_good >= 1000 {
+  claim if most_are_clean and all_good >= 1000 {
     result.loss.setup == 0 and result.loss.millionths() == (all_spoiled * whole).ceil_div(all_good)
   }
 
@@ -111,12 +115,22 @@ fn fit_all(runs: [Run], starting: Loss) -> Fit {
   }
 
   // At least half of the runs bear out each loss, which limits how far bad runs can drive it up.
-  claim runs.count(run => run.spoiled >= result.loss.setup) * 2 >= runs.size
-  claim runs.count(run => share(run) >= result.loss.millionths()) * 2 >= runs.size
+  claim if not most_are_clean {
+    runs.count(run => run.spoiled >= result.loss.setup) * 2 >= runs.size
+      and runs.count(run => share(run) >= result.loss.millionths()) * 2 >= runs.size
+  }
 
-  if runs.is_empty() { return Fit { loss: starting, basis: :starting, runs: [] } }
+  if runs.is_empty() or (are_mostly_clean(runs) and runs.sum(run => run.good) < enough_good) {
+    return Fit { loss: starting, basis: :starting, runs }
+  }
 
   slope = median_slope(runs)
+  basis: Basis = if slope is none { :scaled } else { :fitted }
+  if are_mostly_clean(runs) {
+    running_percent = Percent.units(overall_share(runs))
+    return Fit { loss: Loss { setup: 0, running_percent }, basis, runs }
+  }
+
   proposed = slope else median(runs.map(run => scaled_rate(run, starting)))
 
   // A line that's steeper than this would need a setup loss below zero.
@@ -132,11 +146,16 @@ fn fit_all(runs: [Run], starting: Loss) -> Fit {
     run => excess(run, rate) >= setup,
     run => run.spoiled >= setup,
   )
-  Fit {
-    loss: Loss { setup, running_percent: Percent.units(rate) },
-    basis: if slope is none { :scaled } else { :fitted },
-    runs,
-  }
+  Fit { loss: Loss { setup, running_percent: Percent.units(rate) }, basis, runs }
+}
+
+// The median run then spoiled nothing, whatever the others did.
+fn are_mostly_clean(runs: [Run]) -> Bool { runs.count(run => run.spoiled == 0) * 2 > runs.size }
+
+// All that the runs spoiled, in millionths of all their good pieces.
+fn overall_share(runs: [Run]) -> Count {
+  runs.sum(run => run.spoiled).mul_div(whole, runs.sum(run => run.good), :ceiling)
+    else panic("it's at most the worst run's share")
 }
 
 // All that a run spoiled, in millionths of its good pieces.
@@ -200,9 +219,10 @@ proof fn weaker_test_counts_more(runs: [Run], strong: fn(Run) -> Bool, weak: fn(
   if not runs.is_empty() { weaker_test_counts_more(runs[..runs.size - 1], strong, weak) }
 }
 
-// Among three or more runs, no one of them takes either loss past what another bears out.
+// Among three or more runs, unless most are clean, no one of them takes either loss past what
+// another bears out.
 pub proof fn one_bad_run_is_outvoted(runs: [Run], starting: Loss, bad: Size, found: Fit) {
-  require runs.size >= 3, bad < runs.size
+  require runs.size >= 3, bad < runs.size, not are_mostly_clean(runs)
   require found == fit_all(runs, starting)
 
   claim runs.without(bad).any(run => run.spoiled >= found.loss.setup)

@@ -99,6 +99,24 @@ test "the runs that are left aren't judged again" {
 
 test "neither loss goes below zero" { expect fit_of([(1000, 10), (2000, 100)]) == (0, 5, :fitted) }
 
+test "where most runs are clean, their good pieces count together toward the 1,000" {
+  expect fit_of([(333, 0), (333, 0), (333, 0)]) == (100, 2, :starting)
+  expect fit_of([(333, 0), (333, 0), (334, 0)]) == (0, 0, :scaled)
+
+  clean = List.filled(3, (200, 0))
+  expect fit_of(clean + [(200, 3), (199, 4)]) == (100, 2, :starting)
+  expect fit_of(clean + [(200, 3), (200, 4)]) == (0, 0.7, :scaled)
+}
+
+test "where most runs are clean, a bad one that isn't a wreck counts in full" {
+  expect fit_of(List.filled(3, (1000, 0)) + List.filled(2, (1000, 500))) == (0, 20, :scaled)
+}
+
+test "one spoiled piece keeps a loss above nothing, however many were good" {
+  n = 1_000_000_000_000
+  expect fit_of([(n, 0), (n, 0), (n, 1)], no_loss) == (0, 0.0001, :scaled)
+}
+
 type Hundreds = Int where 1 <= it <= 1000
 type Small = Int where 0 <= it <= 500
 

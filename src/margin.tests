@@ -38,7 +38,7 @@ test "a loss of nothing has no margin, whatever some runs spoiled" {
 const most = 2_000_000_000_000
 
 test "the worst runs that a job can have give a safe loss that can be counted" {
-  usual = Run { good: each(1, most), spoiled: each(1, most) }
+  usual = Run { good: each(1, 333, most), spoiled: each(0, 1, most) }
   bad = Run { good: each(1, most), spoiled: most }
   starting =
     each(press, Loss { setup: 0, running_percent: 100 }, Loss { setup: 0, running_percent: 0 })
