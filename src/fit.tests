@@ -1,6 +1,7 @@
 import ./margin { Safety, margin_of }
 
 const guess = Loss { setup: 100, running_percent: 2 }
+const digital = Loss { setup: 0, running_percent: 1 }
 const no_loss = Loss { setup: 0, running_percent: 0 }
 
 fn fit_of(runs: [(Int, Int)], starting: Loss = guess) -> (Int, Percent, Basis) {
@@ -115,6 +116,33 @@ test "where most runs are clean, a bad one that isn't a wreck counts in full" {
 test "one spoiled piece keeps a loss above nothing, however many were good" {
   n = 1_000_000_000_000
   expect fit_of([(n, 0), (n, 0), (n, 1)], no_loss) == (0, 0.0001, :scaled)
+}
+
+test "one spoiled piece in one short run is just what's expected" {
+  expect fit_of([(25, 1)], digital) == (0, 1, :scaled)
+}
+
+test "bad short runs can't outdo the share that most of them spoiled" {
+  expect fit_of(List.filled(28, (50, 2)) + List.filled(2, (50, 100)), digital) == (0, 4, :scaled)
+}
+
+test "runs are scaled by totals if more than half are expected to spoil fewer than ten" {
+  short = (801, 18)  // It's expected to spoil nine, and the long one ten.
+  long = (901, 18)
+  expect fit_of(List.filled(30, short), digital) == (0, 2.2407, :scaled)
+  expect fit_of(List.filled(30, long), digital) == (1, 1.8, :scaled)
+  expect fit_of(List.filled(16, short) + List.filled(14, long), digital) == (1, 2.1177, :scaled)
+  expect fit_of(List.filled(15, short) + List.filled(15, long), digital) == (1, 2, :scaled)
+}
+
+test "totals expect a starting setup of each run" {
+  runs = List.filled(30, (50, 5))
+  expect fit_of(runs, Loss { setup: 2, running_percent: 1 }) == (4, 2, :scaled)
+  expect fit_of(runs, Loss { setup: each(0, 2), running_percent: 0 }) == (5, 0, :scaled)
+}
+
+test "short runs that can tell the two losses apart aren't scaled" {
+  expect fit_of([(100, 4), (100, 4), (600, 9)], digital) == (3, 1, :fitted)
 }
 
 type Hundreds = Int where 1 <= it <= 1000

@@ -1266,8 +1266,8 @@ test "raising a small job's safety doesn't ask for ten spare sheets" {
 test "a small order has ten spare sheets where a learned margin adds nothing" {
   with_digital_shop(() => {
     for spoiled in [1, 1, 1, 2, 2] { print_flyers(50, spoiled) }
-    expect margin_at(100) == 100
-    expect sheets_and_spare(50, 100) == (61, 10)
+    expect loss_of(1, 1) == "0, 2.0000, scaled, 5" and margin_at(100) == 100
+    expect sheets_and_spare(25, 100) == (36, 10) and sheets_and_spare(50, 100) == (61, 10)
   })
 }
 
@@ -1406,6 +1406,21 @@ test "runs that leave the starting loss still teach its margin" {
     expect loss_of(1, 1) == "0, 1.0000, starting, 5" and margin_at(100) == 0
     print_runs(2, 25, 3)
     expect loss_of(1, 1) == "0, 1.0000, starting, 7" and margin_at(100) == 200
+  })
+}
+
+test "short runs teach all of their running loss" {
+  set_time_limit(120s)
+  (starting, good, spoiled, loss, sheets) = each(
+    ("1", 50, 2, "0, 4.0000, scaled, 30", 10_400),
+    ("1", 101, 1, "0, 0.9678, scaled, 30", 10_097),
+    ("0.1", 200, 4, "0, 2.0000, scaled, 30", 10_200),
+  )
+  with_digital_shop(() => {
+    _ = admin().put("/machines/1", machine_json("Digital", 0, starting))
+    print_runs(30, good, spoiled)
+    expect loss_of(1, 1) == loss
+    expect sheets_for(10_000) == sheets
   })
 }
 
