@@ -157,6 +157,24 @@ test "runs that are on a line give that line back" (
   expect fit_of(runs) == (setup, Percent.units(percent * 10_000), :fitted)
 }
 
+// These make runs of at most 500, which are expected to spoil at most nine.
+type Batch = Int where 1 <= it <= 100
+type Batches = Int where 1 <= it <= 5
+type SlightRate = Percent where 0 < it <= 1.8
+
+test "with no starting setup, steady work teaches one running loss in short runs or a long one" (
+  good: Batch,
+  spoiled: Batch,
+  first: Batches,
+  more: List<Batches>,
+  rate: SlightRate,
+) {
+  starting = Loss { setup: 0, running_percent: rate }
+  runs = (more + [first]).map(batches => (batches * good, batches * spoiled))
+  as_one = (runs.sum(run => run.0), runs.sum(run => run.1))
+  expect fit_of(runs, starting).1 == fit_of([as_one], starting).1
+}
+
 test "the order of the runs doesn't matter, whatever their sizes" (
   runs: List<Run>,
   safety: Safety,
