@@ -30,7 +30,7 @@
 - A machine stays set up from its first good piece until its run ends. A reprint allows for a new setup at each machine whose run has ended.
 - A running job is forecast with today's losses, so one job's runs can put another short, or give it a top-up. An open run's spoilage so far is counted, but isn't assumed to continue at that rate. If it's just what's expected, the run's loss is rounded up once, as a whole. Otherwise the running loss of the rest is rounded up afresh.
 - Runs that are open, or that made no good piece, aren't learned from. Closing a job ends its open runs, and reopening it undoes that. A run is as recent as its last pallet, whenever it's corrected or its job is closed.
-- Two runs give a running loss only if the longer has at least 500 more good pieces, and half as many again. If no two do, or the longer runs spoiled less, the starting loss is scaled to fit.
+- Two runs give a running loss only if the longer has at least 500 more good pieces, and half as many again. If no two do, or the longer runs spoiled less, the starting loss is scaled to fit. Where most runs are clean, that only decides whether the `basis` is `scaled` or `fitted`.
 - Of two middle runs, the fit takes the worse. So until three of a machine's runs on a paper are fitted, one bad run does set its loss.
 - Entries are corrected and never deleted, so a mistaken one is corrected to zero. It then counts for nothing, even in how recent a run is, unless it still has `ends_run`. A correction gets 409 if a later pallet has used what it takes away, or if it uses pieces or paper that only came after it. A closed job takes corrections, but no new entries.
 - A job's quantity and layout can't be changed. Close it and start another.

@@ -90,6 +90,10 @@ A run is *clean* if it spoiled nothing. Where more than half of the fitted runs 
 - If the fitted runs made fewer than 1,000 good pieces in all, the starting loss stands. They still count for `runs` and the margin.
 - Otherwise there's no setup, and the running loss is all that they spoiled, as a percentage of all their good pieces, rounded up to four places. So 14 runs of 10,000 good and 100 spoiled, with 16 clean runs of 25, give 0 and 0.9972%.
 
+In any other history, a `scaled` loss goes by totals if the starting loss expects more than half of the fitted runs to spoil fewer than ten pieces each. So on a press that starts at 0 and 1%, 30 runs of 50 good and 2 spoiled give 0 and 4%.
+- The starting percentage is multiplied by all that the fitted runs spoiled, divided by what's expected of them together, and rounded up to four places. What's expected is a starting setup for each run, plus the starting percentage of all their good pieces, rounded up once.
+- As in a fit by medians, that's capped at the share that the middle run spoiled, and the setup is the median of what each run spoiled beyond it.
+
 ## Wrecks
 A run's *score* is what it spoiled, divided by the whole pieces that the machine's starting loss expects it to spoil for its good count. Among a machine's latest 30 runs on a paper, a run is a *wreck* if its score is more than twice that of every other. Scores are compared exactly, and exactly twice isn't a wreck. There's no wreck with fewer than three runs, or when both starting losses are zero.
 
@@ -120,7 +124,7 @@ A job's `status`, `expected` and `shortages` use the ordinary losses. Its `top_u
 - **Safety applies to each step,** so it isn't the chance that a job finishes.
 - **A high safety allows for any bad run that's learned from.** If five runs of 1,000 spoil 108 to 143, and two spoil 500 and 600, the margin is 9 at safety 70, and 279 at 80.
 - **The margin can be too small for an order far longer than any run.** It's learned from all that each run spoiled, which in a short run is mostly setup.
-- **A margin can add nothing to a very short run or reprint.** It's measured against whole pieces, but raises the loss before that's rounded. After five runs of 50 good that spoil 1, 1, 1, 2 and 2, a press that started at 0 and 1% has a margin of 100 at safety 100, yet a run of 50 is still allowed one spoiled sheet. A new order of 50 has its ten spare, and gets 61 sheets, but a top-up to reprint 50 is only 51.
+- **A margin can add nothing to a very short run or reprint.** It's measured against whole pieces, but raises the loss before that's rounded. After five runs of 50 good that spoil 1, 1, 1, 2 and 2, a press that started at 0 and 1% has 0 and 2%, and a margin of 100 at safety 100, yet a run of 25 is still allowed one spoiled sheet. A new order of 25 has its ten spare, and gets 36 sheets, but a top-up to reprint 25 is only 26.
 - **One run can decide the running loss,** if it's the only one of its length. After 29 runs of 500 good and 110 spoiled, a press has 100 and 2%. One run of 1,000 and 110 makes that 110 and 0%, so an order of 100,000 gets 100,110 sheets in place of 102,100. The counts can't tell that run's luck from a real running loss, and holding to the starting proportions is worse when those are wrong.
 - **Accounts aren't listed or shut off.** To end someone's token, replace it with `POST /accounts/:id/token`, so keep a note of each account's number.
 - **One caller's load isn't limited,** since everyone with a token works in the shop. With a page of the largest jobs, 40 listings at once held up a pallet for about 6 seconds.

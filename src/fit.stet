@@ -20,6 +20,9 @@ pub data Fit { loss: Loss, basis: Basis, runs: List<Run> }
 // A machine that does spoil some can make fewer good pieces than this without showing it.
 const enough_good = 1000
 
+// In a run that's expected to spoil fewer pieces than this, much of that can be rounding.
+const enough_expected = 10
+
 pub fn fit(runs: [Run], starting: Loss) -> Fit {
   // A wreck has no say: the answer is the one that the other runs give.
   claim every at in 0..runs.size {
@@ -131,7 +134,7 @@ fn fit_all(runs: [Run], starting: Loss) -> Fit {
     return Fit { loss: Loss { setup: 0, running_percent }, basis, runs }
   }
 
-  proposed = slope else median(runs.map(run => scaled_rate(run, starting)))
+  proposed = slope else scaled_rate(runs, starting)
 
   // A line that's steeper than this would need a setup loss below zero.
   steepest = median(runs.map(run => share(run)))
@@ -154,6 +157,10 @@ fn are_mostly_clean(runs: [Run]) -> Bool { runs.count(run => run.spoiled == 0) *
 
 // All that the runs spoiled, in millionths of all their good pieces.
 fn overall_share(runs: [Run]) -> Count {
+  require runs.sum(run => run.good) > 0
+
+  claim result == (runs.sum(run => run.spoiled) * whole).ceil_div(runs.sum(run => run.good))
+
   runs.sum(run => run.spoiled).mul_div(whole, runs.sum(run => run.good), :ceiling)
     else panic("it's at most the worst run's share")
 }
@@ -192,11 +199,26 @@ fn are_far_apart(shorter: Run, longer: Run) -> Bool {
   longer.good - shorter.good >= max(500, shorter.good.ceil_div(2))
 }
 
-// The starting rate, scaled by how this run did against the starting loss.
-fn scaled_rate(run: Run, starting: Loss) -> Count {
+// The starting rate, scaled by how the runs did against the starting loss.
+fn scaled_rate(runs: [Run], starting: Loss) -> Count {
   if starting.millionths() == 0 { return 0 }
-  starting.millionths().mul_div(run.spoiled, predicted(run, starting), :ceiling)
+  if runs.count(run => predicted(run, starting) < enough_expected) * 2 > runs.size {
+    return scale(starting, runs.sum(run => run.spoiled), predicted_together(runs, starting))
+  }
+
+  median(runs.map(run => scale(starting, run.spoiled, predicted(run, starting))))
+}
+
+fn scale(starting: Loss, spoiled: Int, expected: Int) -> Count {
+  starting.millionths().mul_div(spoiled, expected, :ceiling)
     else panic("a starting rate is at most 100%")
+}
+
+// Each run has its own setup, but their running loss is only rounded up once.
+fn predicted_together(runs: [Run], starting: Loss) -> Count {
+  running = Loss { ..starting, setup: 0 }.spoiled(runs.sum(run => run.good))
+    else panic("a starting rate is at most 100%")
+  runs.size * starting.setup + running
 }
 
 // Of two in the middle it returns the higher, since running short costs more than spare paper.

@@ -170,9 +170,10 @@ test "with no starting setup, steady work teaches one running loss in short runs
   rate: SlightRate,
 ) {
   starting = Loss { setup: 0, running_percent: rate }
-  runs = (more + [first]).map(batches => (batches * good, batches * spoiled))
-  as_one = (runs.sum(run => run.0), runs.sum(run => run.1))
-  expect fit_of(runs, starting).1 == fit_of([as_one], starting).1
+  runs = (more + [first]).map(batches => Run { good: batches * good, spoiled: batches * spoiled })
+  found = fit(runs, starting)
+  as_one = (found.runs.sum(run => run.good), found.runs.sum(run => run.spoiled))
+  expect found.loss.running_percent == fit_of([as_one], starting).1
 }
 
 test "the order of the runs doesn't matter, whatever their sizes" (
