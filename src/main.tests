@@ -929,6 +929,26 @@ test "a safety is a whole number from 0 to 100" {
   })
 }
 
+test "a safety that's misplaced or misspelled is refused, and not taken as 0" {
+  with_shop(() => {
+    job = start_job(1000, flyer)
+    before = test_db.read_rows()
+    expect is_bad_safety(admin().post("/estimates?safety=90", "\{\"quantity\": 1000, {flyer}}"))
+    expect is_bad_safety(admin().post("/jobs?safety=90", job_json(1000, flyer)))
+    expect is_bad_safety(admin().put("/jobs/{job}/safety?safety=90", `{"safety":50}`))
+    expect test_db.read_rows() == before
+
+    for query in ["safty=90", "safety=90&safty=90"] {
+      refused = admin().get("/machines/1/losses/1?{query}")
+      expect refused.status() == 400 and refused.text_at("field") == "safty"
+    }
+
+    expect margin_at(90) == 25
+    expect admin().get("/machines/1/losses/1?%73afety=90&").int_at("margin_percent") == 25
+    expect admin().get("/machines/1/losses/1?").int_at("margin_percent") == 0
+  })
+}
+
 test "a margin is at least 25 until there are five runs, and then covers enough of them" {
   with_shop(() => {
     expect admin().get("/machines/1/losses/1").int_at("margin_percent") == 0
