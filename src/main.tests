@@ -949,6 +949,30 @@ test "a safety that's misplaced or misspelled is refused, and not taken as 0" {
   })
 }
 
+test "a route that has a safety names any query parameter that it doesn't take, and does nothing" (
+  name: Text,
+  value: Text?,
+) {
+  set_time_limit(5m)
+  query = name.percent_encode() + (value.map(text => "={text.percent_encode()}") else "")
+  if query.is_empty() { return }
+
+  with_one_press(() => {
+    job = start_job(1000, flyer)
+    before = test_db.read_rows()
+    for reply in [
+      admin().post("/estimates?{query}", "\{\"quantity\": 1000, {flyer}}"),
+      admin().post("/jobs?{query}", job_json(1000, flyer)),
+      admin().put("/jobs/{job}/safety?{query}", `{"safety":50}`),
+      admin().get("/machines/1/losses/1?safety=90&{query}"),
+    ] {
+      expect reply.status() == 400 and reply.text_at("field") == name
+    }
+
+    expect test_db.read_rows() == before
+  })
+}
+
 test "a margin is at least 25 until there are five runs, and then covers enough of them" {
   with_shop(() => {
     expect admin().get("/machines/1/losses/1").int_at("margin_percent") == 0
