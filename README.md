@@ -68,6 +68,8 @@ Each but `GET /healthz` takes a bearer token. `ADMIN_TOKEN` is that of account 1
 | `POST /jobs/:id/close`, `POST /jobs/:id/reopen` | Estimators | Closes a job that's delivered or canceled, or undoes that |
 | `GET /healthz` | Anyone | Says that the server is up, without asking the database |
 
+The loss route takes `safety` in its query, and `POST /estimates`, `POST /jobs` and `PUT /jobs/:id/safety` take it in their bodies. These four give 400 for any query parameter that they don't take, name it as the `field`, and change nothing. Other routes ignore one.
+
 A job's `status` is `enough`, `short`, `complete` or `closed`. `finished` is the books that are done, and `expected` is how many there will be with no more paper. A shortage's `sheets` are blank ones, and include the spoilage of the reprint itself.
 
 ## Names

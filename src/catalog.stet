@@ -14,6 +14,7 @@ import ./loss { Percent }
 import ./losses { LossView }
 import ./margin { Safety }
 import ./names { Name }
+import ./queries
 
 pub fn add_routes(edit router: http.Router<Text>) {
   router.read("GET /papers", list_papers)
@@ -92,10 +93,12 @@ data LossQuery is http.Query { safety: Safety = 0 }
 fn show_loss(
   _: SignedIn<Text>,
   edit tx: Tx,
+  request: http.Request,
   machine_id: Int,
   paper_id: Int,
   query: LossQuery,
 ) -> LossView {
+  queries.refuse_unknown(request, taken: ["safety"])
   _ = error.found(tx.find<Machine>(access.machines(), machine_id))
   _ = error.found(tx.find<Paper>(access.papers(), paper_id))
   pairing = Pairing { machine_id, paper_id }

@@ -13,6 +13,7 @@ import ./line { Plan }
 import ./loss { Count }
 import ./losses { LossView, Losses }
 import ./margin { Safety }
+import ./queries
 
 pub fn add_routes(edit router: http.Router<Text>) { router.query("POST /estimates", estimate) }
 
@@ -184,7 +185,7 @@ data SectionEstimate {
 
 data StepEstimate { machine_id: Int, good: Int, spoiled: Int, loss: Flat<LossView> }
 
-fn estimate(_: SignedIn<Text>, edit tx: Tx, order: Order) -> Estimate {
+fn estimate(_: SignedIn<Text>, edit tx: Tx, request: http.Request, order: Order) -> Estimate {
   // The reply shows the plans for this very order, with the losses that were just read.
   claim before plan_order(planned, quantity, _, used) {
     planned == order.layout.value
@@ -206,6 +207,7 @@ fn estimate(_: SignedIn<Text>, edit tx: Tx, order: Order) -> Estimate {
     every section in result.sections { section.spare >= 10 }
   }
 
+  queries.refuse_unknown(request)
   layout = order.layout.value
   expected = losses.load(edit tx, layout.pairings())
   plan = plan_order(layout, order.quantity, order.safety, expected)

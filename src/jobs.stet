@@ -15,6 +15,7 @@ import ./layout { Layout, Quantity }
 import ./losses
 import ./margin { Safety }
 import ./names { Name }
+import ./queries
 
 pub fn add_routes(edit router: http.Router<Text>) {
   router.change("POST /jobs", start_job)
@@ -28,7 +29,13 @@ pub fn add_routes(edit router: http.Router<Text>) {
 data NewJob is Json { name: Name, quantity: Quantity, safety: Safety = 0, layout: Flat<Layout> }
 
 // Each section is issued the sheets that an estimate would give.
-fn start_job(estimator: Estimator, edit tx: Tx, new: NewJob) -> Created<JobView> {
+fn start_job(
+  estimator: Estimator,
+  edit tx: Tx,
+  request: http.Request,
+  new: NewJob,
+) -> Created<JobView> {
+  queries.refuse_unknown(request)
   layout = new.layout.value
   expected = losses.load(edit tx, layout.pairings())
   plan = estimates.plan_order(layout, new.quantity, new.safety, expected)
@@ -77,7 +84,14 @@ fn list_jobs(
 
 data NewSafety is Json { safety: Safety }
 
-fn set_safety(_: Estimator, edit tx: Tx, id: Int, new: NewSafety) -> JobView {
+fn set_safety(
+  _: Estimator,
+  edit tx: Tx,
+  request: http.Request,
+  id: Int,
+  new: NewSafety,
+) -> JobView {
+  queries.refuse_unknown(request)
   before = job_store.lock_running(edit tx, id)
   job = Job { ..copy before, safety: new.safety }
   tx.save(access.jobs(), before, job)

@@ -949,6 +949,9 @@ test "a safety that's misplaced or misspelled is refused, and not taken as 0" {
   })
 }
 
+// The `field` is left out if its name is empty.
+data Refusal is json.Json { field: Text = "" }
+
 test "a route that has a safety names any query parameter that it doesn't take, and does nothing" (
   name: Text,
   value: Text?,
@@ -966,7 +969,7 @@ test "a route that has a safety names any query parameter that it doesn't take, 
       admin().put("/jobs/{job}/safety?{query}", `{"safety":50}`),
       admin().get("/machines/1/losses/1?safety=90&{query}"),
     ] {
-      expect reply.status() == 400 and reply.text_at("field") == name
+      expect reply.status() == 400 and json.decode<Refusal>(reply.body).field == name
     }
 
     expect test_db.read_rows() == before
