@@ -32,11 +32,13 @@ fn with_token(name: Str, token: Str) -> TestClient {
 
 fn admin() -> TestClient { with_token("admin", admin_token) }
 
-fn add_operator(name: Str) -> TestClient {
-  body = json.object().text("name", name).text("role", "operator").finish()
+fn add_person(name: Str, role: Str) -> TestClient {
+  body = json.object().text("name", name).text("role", role).finish()
   id = admin().post("/accounts", body).int_at("id")
   with_token(name, admin().post("/accounts/{id}/token", "").text_at("token"))
 }
+
+fn add_operator(name: Str) -> TestClient { add_person(name, "operator") }
 
 fn post_paper(name: Str) -> Reply {
   admin().post("/papers", json.object().text("name", name).finish())
@@ -72,6 +74,33 @@ test "a new token for the admin's account doesn't end ADMIN_TOKEN" {
   with_server(() => {
     second = with_token("second", admin().post("/accounts/1/token", "").text_at("token"))
     expect second.get("/papers").status() == 200 and admin().get("/papers").status() == 200
+  })
+}
+
+test "an estimator can only replace their own token, so replacing that locks them out" {
+  with_server(() => {
+    (eve, ann) = (add_person("eve", "estimator"), add_operator("ann"))  // They're 2 and 3.
+    expect eve.post("/accounts", `{"name":"bo","role":"estimator"}`).int_at("id") == 4
+
+    before = test_db.read_rows()
+    for id in [1, 3, 4, 999] { expect eve.post("/accounts/{id}/token", "").status() == 403 }
+    for id in [1, 2, 3, 999] { expect ann.post("/accounts/{id}/token", "").status() == 403 }
+    expect admin().post("/accounts/999/token", "").status() == 404
+    expect test_db.read_rows() == before and ann.get("/papers").status() == 200
+
+    renewed = with_token("eve", eve.post("/accounts/2/token", "").text_at("token"))
+    expect renewed.get("/papers").status() == 200
+    expect admin().post("/accounts/2/token", "").status() == 201
+    expect eve.get("/papers").status() == 401 and renewed.get("/papers").status() == 401
+  })
+}
+
+test "account 1 can hand out tokens with its stored token too" {
+  with_server(() => {
+    ann = add_operator("ann")
+    second = with_token("second", admin().post("/accounts/1/token", "").text_at("token"))
+    expect second.post("/accounts/2/token", "").status() == 201
+    expect ann.get("/papers").status() == 401
   })
 }
 
