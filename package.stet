@@ -12,3 +12,6 @@ limits src/main.stet
   // The claims in src/main.stet are about these modules' functions, so there's no way around them.
   only src/job_store may use src/access.entries
   only src/losses may use src/access.runs
+
+  // Tokens are stored in one place, which claims who may be handed whose.
+  only src/accounts may use src/access.accounts

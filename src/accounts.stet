@@ -28,6 +28,9 @@ fn add_account(estimator: Estimator, edit tx: Tx, new: NewAccount) -> Created<Ad
 
 // The account's last stored token stops working. `must_change` fails with 404 if no row matches.
 fn replace_token(estimator: Estimator, edit tx: Tx, id: Int) -> http.Response {
+  // Nobody but account 1 is handed another account's token.
+  claim before auth.new_token() { estimator.id == "1" or estimator.id == "{id}" }
+
   token = auth.new_token()
   tx.must_change(
     "update {access.accounts(estimator)} set token_hash = {token.hash} where id = {id}"
