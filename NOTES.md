@@ -18,13 +18,14 @@
 12. Changing a job's safety never changes its status or shortages.
 13. At a safety above 0, every section of an estimate for 250 or fewer has at least 10 spare sheets.
 14. A loss that starts above nothing falls to nothing only if its fitted runs made at least 1,000 good pieces and spoiled none.
+15. Nobody but account 1 is ever handed another account's token.
 
 ## Other rules
 - A `safety` that's null or empty isn't one that was left out, so it gets 400.
 - A small order's ten spare sheets are issued with its job, and are there to be used up. Shortages and top-ups have no minimum.
 - A binder's loss is filed under one of the book's papers, which the estimator names. It's usually that of the text.
 - The estimator gives each machine a starting loss, which is its loss on a paper until it has run it. Every figure says whether it was learned.
-- Everyone who has a token sees everything. Estimators can do everything, which includes handing out anyone's token.
+- Everyone who has a token sees everything. Estimators can do everything, except that only account 1 hands out another account's token.
 - A pallet with more than is waiting at its step gets 409. So record pallets in the order that they moved, and issue more paper before a press goes over its sheets.
 - When a section's first step ends its run, its blank sheets go back to stock, so that they can't hide a reprint. Pieces at later steps stay in the job.
 - A machine stays set up from its first good piece until its run ends. A reprint allows for a new setup at each machine whose run has ended.

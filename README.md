@@ -52,7 +52,7 @@ Each but `GET /healthz` takes a bearer token. `ADMIN_TOKEN` is that of account 1
 | Route | Who | What it does |
 |-|-|-|
 | `POST /accounts` | Estimators | Adds `{name, role}`, where the role is `operator` or `estimator` |
-| `POST /accounts/:id/token` | Estimators | Gives the account a new token, which ends the last one from this route. It never ends `ADMIN_TOKEN` |
+| `POST /accounts/:id/token` | Account 1, or an estimator for their own | Gives the account a new token, which ends the last one from this route. It never ends `ADMIN_TOKEN`. Anyone else gets 403, even if there's no such account |
 | `POST /papers`, `POST /machines`, `PUT /machines/:id` | Estimators | Adds a paper, or adds or changes a machine |
 | `GET /papers`, `GET /machines` | Everyone | Lists them |
 | `GET /machines/:id/losses/:paper_id` | Everyone | Shows the loss to expect, its `basis`, how many runs it's from, and its `margin_percent` at `?safety=` |

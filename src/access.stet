@@ -21,7 +21,7 @@ pub Role is Row
 pub type Estimator = Staff<Text>
 
 // The first migration adds this account, which is an estimator's.
-const admin_id: Str = "1"
+pub const admin_id: Str = "1"
 
 data TokenOwner is Row { id: Int, role: Role }
 

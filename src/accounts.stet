@@ -1,4 +1,5 @@
-// Estimators add accounts, and hand out their tokens.
+// Estimators add accounts, and the admin hands out their tokens.
+import error
 import json { Json }
 import sql { Row }
 import server/auth
@@ -30,6 +31,10 @@ fn add_account(estimator: Estimator, edit tx: Tx, new: NewAccount) -> Created<Ad
 fn replace_token(estimator: Estimator, edit tx: Tx, id: Int) -> http.Response {
   // Nobody but account 1 is handed another account's token.
   claim before auth.new_token() { estimator.id == "1" or estimator.id == "{id}" }
+
+  if estimator.id != access.admin_id and estimator.id != "{id}" {
+    fail error.forbidden("Only account 1 may hand out another account's token.")
+  }
 
   token = auth.new_token()
   tx.must_change(
