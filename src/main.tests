@@ -95,6 +95,25 @@ test "an estimator can only replace their own token, so replacing that locks the
   })
 }
 
+test "someone who renews their token while the admin replaces it is still locked out" {
+  set_time_limit(5m)
+  with_server(() => {
+    _ = add_person("eve", "estimator")
+    path = "/accounts/{each(2, 1)}/token"
+    leaver = with_token("leaver", admin().post(path, "").text_at("token"))
+    callers = each([leaver, admin()], [admin(), leaver])
+    replies = simulate(only: [], () => tasks.map_index(2, at => callers[at].post(path, "")))
+
+    expect leaver.get("/papers").status() == 401
+    for at, reply in replies {
+      is_admin = callers[at].name == "admin"
+      if not is_admin and reply.status() == 401 { continue }
+      holder = with_token("holder", reply.text_at("token"))
+      expect holder.get("/papers").status() == if is_admin { 200 } else { 401 }
+    }
+  })
+}
+
 test "account 1 can hand out tokens with its stored token too" {
   with_server(() => {
     ann = add_operator("ann")
