@@ -19,6 +19,7 @@
 13. At a safety above 0, every section of an estimate for 250 or fewer has at least 10 spare sheets.
 14. A loss that starts above nothing falls to nothing only if its fitted runs made at least 1,000 good pieces and spoiled none.
 15. Nobody but account 1 is ever handed another account's token.
+16. A token that has been replaced never gets a new one, even by a request that was already under way. That request gets 401.
 
 ## Other rules
 - A `safety` that's null or empty isn't one that was left out, so it gets 400.

@@ -17,8 +17,11 @@ pub type Role = operator | estimator
 pub Role is Json
 pub Role is Row
 
+// `token_hash` is that of the stored token that they sent, or none if they sent ADMIN_TOKEN.
+pub type Caller { pub readonly account: Text, pub readonly token_hash: [u8; 32]? }
+
 // The library's staff are the shop's estimators.
-pub type Estimator = Staff<Text>
+pub type Estimator = Staff<Caller>
 
 // The first migration adds this account, which is an estimator's.
 pub const admin_id: Str = "1"
@@ -26,19 +29,27 @@ pub const admin_id: Str = "1"
 data TokenOwner is Row { id: Int, role: Role }
 
 // The admin's token is a setting. Every other is stored, as its hash.
-pub fn sign_in(request: http.SignInRequest, admin_token: keys.Key) -> auth.SignIn<Text> {
+pub fn sign_in(request: http.SignInRequest, admin_token: keys.Key) -> auth.SignIn<Caller> {
   proof = auth.verify_key("ADMIN_TOKEN", request.bearer(), admin_token) catch e {
     return auth.key_unavailable(e)
   }
 
   if proof is not none {
-    return auth.by_proof_lookup(proof, _ => :found(copy admin_id, Int(Role.estimator)))
+    return auth.by_proof_lookup_with_id(
+      proof,
+      _ => :found(Caller { account: admin_id, token_hash: none }, Int(Role.estimator)),
+      caller => caller.account,
+    )
   }
 
-  auth.by_hash(request.bearer(), hash => {
-    owner = Accounts.whole().find_by_token<TokenOwner>("token_hash", hash) else return :unknown
-    :found("{owner.id}", Int(owner.role))
-  })
+  auth.by_hash_with_id(
+    request.bearer(),
+    hash => {
+      owner = Accounts.whole().find_by_token<TokenOwner>("token_hash", hash) else return :unknown
+      :found(Caller { account: "{owner.id}", token_hash: hash }, Int(owner.role))
+    },
+    caller => caller.account,
+  )
 }
 
 // ## Tables

@@ -8,7 +8,7 @@ import server/http { Created, SignedIn }
 import server/owned
 import server/row
 import server/verbs { Verbs }
-import ./access { Estimator, Machine, Paper }
+import ./access { Caller, Estimator, Machine, Paper }
 import ./layout { Pairing }
 import ./loss { Percent }
 import ./losses { LossView }
@@ -16,7 +16,7 @@ import ./margin { Safety }
 import ./names { Name }
 import ./queries
 
-pub fn add_routes(edit router: http.Router<Text>) {
+pub fn add_routes(edit router: http.Router<Caller>) {
   router.read("GET /papers", list_papers)
   router.change("POST /papers", add_paper)
   router.read("GET /machines", list_machines)
@@ -27,7 +27,7 @@ pub fn add_routes(edit router: http.Router<Text>) {
 
 type Paging = owned.Wanted<100>
 
-fn list_papers(_: SignedIn<Text>, paging: Paging) -> Page<Paper> {
+fn list_papers(_: SignedIn<Caller>, paging: Paging) -> Page<Paper> {
   db.page<Paper>(access.papers(), "id", paging.page())
 }
 
@@ -44,7 +44,7 @@ fn add_paper(estimator: Estimator, edit tx: Tx, new: NewPaper) -> Created<Paper>
     """)))
 }
 
-fn list_machines(_: SignedIn<Text>, paging: Paging) -> Page<Machine> {
+fn list_machines(_: SignedIn<Caller>, paging: Paging) -> Page<Machine> {
   db.page<Machine>(access.machines(), "id", paging.page())
 }
 
@@ -91,7 +91,7 @@ fn change_machine(estimator: Estimator, edit tx: Tx, id: Int, new: NewMachine) -
 data LossQuery is http.Query { safety: Safety = 0 }
 
 fn show_loss(
-  _: SignedIn<Text>,
+  _: SignedIn<Caller>,
   edit tx: Tx,
   request: http.Request,
   machine_id: Int,

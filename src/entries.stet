@@ -10,9 +10,9 @@ import ./job_store { Job, Overdrawn, Pallet, Paper, SignedEntry, StepNumber }
 import ./job_views { Outlook }
 import ./losses
 import ./progress { Amount }
-import ./access
+import ./access { Caller }
 
-pub fn add_routes(edit router: http.Router<Text>) {
+pub fn add_routes(edit router: http.Router<Caller>) {
   router.change("POST /jobs/:id/pallets", add_pallet)
   router.change("POST /jobs/:id/paper", add_paper)
   router.change("PUT /jobs/:id/pallets/:entry_id", correct_pallet)
@@ -28,7 +28,7 @@ data Recorded is Json { entry_id: Int, job: Outlook }
 
 data NewPallet is Json { step: StepNumber, good: Amount, spoiled: Amount, ends_run: Bool = false }
 
-fn add_pallet(caller: SignedIn<Text>, edit tx: Tx, id: Int, new: NewPallet) -> Created<Recorded> {
+fn add_pallet(caller: SignedIn<Caller>, edit tx: Tx, id: Int, new: NewPallet) -> Created<Recorded> {
   claim before job_store.add_pallet(_, changed, _, _) {
     last job_store.lock returned locked and locked.id == changed.id
   }
@@ -40,11 +40,11 @@ fn add_pallet(caller: SignedIn<Text>, edit tx: Tx, id: Int, new: NewPallet) -> C
   pallet = Pallet { step: new.step, good: new.good, spoiled: new.spoiled, ends_run: new.ends_run }
   job = lock_to_add(edit tx, id)
   check_pallet(job, pallet)
-  entry_id = job_store.add_pallet(edit tx, job, pallet, caller.id)
+  entry_id = job_store.add_pallet(edit tx, job, pallet, caller.id.account)
   Created(settle(edit tx, job, entry_id))
 }
 
-fn add_paper(caller: SignedIn<Text>, edit tx: Tx, id: Int, paper: Paper) -> Created<Recorded> {
+fn add_paper(caller: SignedIn<Caller>, edit tx: Tx, id: Int, paper: Paper) -> Created<Recorded> {
   claim before job_store.add_paper(_, changed, _, _) {
     last job_store.lock returned locked and locked.id == changed.id
   }
@@ -55,12 +55,12 @@ fn add_paper(caller: SignedIn<Text>, edit tx: Tx, id: Int, paper: Paper) -> Crea
 
   job = lock_to_add(edit tx, id)
   check_paper(job, paper)
-  entry_id = job_store.add_paper(edit tx, job, paper, caller.id)
+  entry_id = job_store.add_paper(edit tx, job, paper, caller.id.account)
   Created(settle(edit tx, job, entry_id))
 }
 
 fn correct_pallet(
-  caller: SignedIn<Text>,
+  caller: SignedIn<Caller>,
   edit tx: Tx,
   id: Int,
   entry_id: Int,
@@ -78,12 +78,12 @@ fn correct_pallet(
 
   job = job_store.lock(edit tx, id)
   check_pallet(job, pallet)
-  job_store.correct_pallet(edit tx, job, entry_id, pallet, caller.id)
+  job_store.correct_pallet(edit tx, job, entry_id, pallet, caller.id.account)
   settle(edit tx, job, entry_id)
 }
 
 fn correct_paper(
-  caller: SignedIn<Text>,
+  caller: SignedIn<Caller>,
   edit tx: Tx,
   id: Int,
   entry_id: Int,
@@ -101,12 +101,12 @@ fn correct_paper(
 
   job = job_store.lock(edit tx, id)
   check_paper(job, paper)
-  job_store.correct_paper(edit tx, job, entry_id, paper, caller.id)
+  job_store.correct_paper(edit tx, job, entry_id, paper, caller.id.account)
   settle(edit tx, job, entry_id)
 }
 
 fn list_entries(
-  _: SignedIn<Text>,
+  _: SignedIn<Caller>,
   edit tx: Tx,
   id: Int,
   paging: owned.Wanted<100>,

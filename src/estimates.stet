@@ -5,6 +5,7 @@ import json { Json }
 import server/db { Tx }
 import server/http { SignedIn }
 import server/verbs { Verbs }
+import ./access { Caller }
 import ./book { Book, BookPlan, books_from, has_right_passes, is_least }
 import ./layout {
   Layout, Pairing, Quantity, Section, Step, allowed_sheets_can_be_counted, is_unstarted, max_amount,
@@ -15,7 +16,7 @@ import ./losses { LossView, Losses }
 import ./margin { Safety }
 import ./queries
 
-pub fn add_routes(edit router: http.Router<Text>) { router.query("POST /estimates", estimate) }
+pub fn add_routes(edit router: http.Router<Caller>) { router.query("POST /estimates", estimate) }
 
 // A small order's margin can come to nothing, so at any safety above 0 it gets this many spare.
 const least_spare = 10
@@ -185,7 +186,7 @@ data SectionEstimate {
 
 data StepEstimate { machine_id: Int, good: Int, spoiled: Int, loss: Flat<LossView> }
 
-fn estimate(_: SignedIn<Text>, edit tx: Tx, request: http.Request, order: Order) -> Estimate {
+fn estimate(_: SignedIn<Caller>, edit tx: Tx, request: http.Request, order: Order) -> Estimate {
   // The reply shows the plans for this very order, with the losses that were just read.
   claim before plan_order(planned, quantity, _, used) {
     planned == order.layout.value

@@ -7,7 +7,7 @@ import server/http { Created, SignedIn }
 import server/owned
 import server/row
 import server/verbs { Verbs }
-import ./access { Estimator }
+import ./access { Caller, Estimator }
 import ./estimates
 import ./job_store { Job, Paper }
 import ./job_views { JobView, Outlook }
@@ -17,7 +17,7 @@ import ./margin { Safety }
 import ./names { Name }
 import ./queries
 
-pub fn add_routes(edit router: http.Router<Text>) {
+pub fn add_routes(edit router: http.Router<Caller>) {
   router.change("POST /jobs", start_job)
   router.query("GET /jobs/:id", show_job)
   router.query("GET /jobs", list_jobs)
@@ -47,13 +47,13 @@ fn start_job(
 
   for at, section in layout.sections {
     paper = Paper { section: section.name, sheets: plan.sheets[at] }
-    _ = job_store.add_paper(edit tx, job, paper, estimator.id)
+    _ = job_store.add_paper(edit tx, job, paper, estimator.id.account)
   }
 
   Created(job_views.in_full(job, job_store.progress_of(edit tx, job), expected))
 }
 
-fn show_job(_: SignedIn<Text>, edit tx: Tx, id: Int) -> JobView {
+fn show_job(_: SignedIn<Caller>, edit tx: Tx, id: Int) -> JobView {
   job = error.found(tx.find<Job>(access.jobs(), id))
   view_of(edit tx, job)
 }
@@ -67,7 +67,7 @@ data Filter is http.Query { closed: Bool = false }
 
 // Each job on a page is replayed, so the pages are short.
 fn list_jobs(
-  _: SignedIn<Text>,
+  _: SignedIn<Caller>,
   edit tx: Tx,
   filter: Filter,
   paging: owned.Wanted<20>,

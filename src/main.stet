@@ -8,7 +8,7 @@ import system
 import server/config
 import server/db { Db, Tx }
 import server/http
-import ./access { Role }
+import ./access { Caller, Role }
 import ./accounts
 import ./catalog
 import ./database
@@ -49,7 +49,7 @@ claim before access.papers_to_edit(_) inside db.change { catalog.lock_names retu
 claim before access.machines_to_edit(_) inside db.change { catalog.lock_names returned _ }
 claim before catalog.is_taken(_, _, _) inside db.change { catalog.lock_names returned _ }
 
-fn add_routes(edit router: http.Router<Text>) {
+fn add_routes(edit router: http.Router<Caller>) {
   accounts.add_routes(edit router)
   catalog.add_routes(edit router)
   estimates.add_routes(edit router)
