@@ -1,7 +1,7 @@
 # Notes
 
 ## Open questions
-1. Is it right that an order of over 250 gets at least the sheets that 250 would? Ten spare sheets were asked for small orders only, but by itself that breaks rule 4. On a press at 0 and 1% at safety 90, 250 flyers would get 263 sheets, and 251 only 255. Rule 4 was kept, so 251 to 258 get 263 too, and from 259 on nothing is added. Cuts stretch that range: at four to a sheet, 250 get 74 sheets, and orders up to 288 are raised to match.
+1. Should every route refuse a query parameter that it doesn't take? That was asked only of the four that take a safety. So `GET /jobs/1?safety=90` still shows the job at its own safety, and `GET /jobs?closd=true` lists the running jobs.
 
 ## Rules that must always hold
 1. Counts convert exactly through cutting and gathering: no machine is credited with more than reached it.
@@ -9,7 +9,7 @@
 3. Sheet requirements always round up: every estimate fills the order if every machine spoils its safe loss. It gives the fewest sheets that do so and keep rules 4 and 13.
 4. With the same runs, neither a higher safety nor a larger order ever gets a smaller estimate for any section.
 5. A running job is warned exactly when it no longer has enough by the ordinary losses. The warning names each section to reprint, and the fewest sheets that make it enough.
-6. A pallet is never lost or counted twice, even if operators report at once, or retry within a day under the same `Idempotency-Key`.
+6. A pallet is never lost or counted twice, even if operators report at once, or one account retries within a day under the same `Idempotency-Key`. A key belongs to one account, so another account's retry is a new pallet.
 7. More than half of the fitted runs spoiled no more than the two ordinary losses together allow. Unless more than half spoiled nothing, each loss is also limited by all that they spoiled. At least half of them spoiled as many pieces as the setup loss. At least half spoiled as large a percentage of their good pieces, rounded up to four places, as the running loss. So where three or more such runs are fitted, no one run takes either loss past what another bears out. Nothing keeps the split between the two: one run that's learned from can move the whole setup into the running loss, so that small orders run short, or the whole running loss into the setup, so that large ones do.
 8. Every loss, margin, estimate, reprint and top-up uses the fit that the other runs give without the wreck, however bad it was. With no wreck, all of the latest 30 runs are fitted. README.md says what a wreck is.
 9. A correction never ends or reopens a run unless it says so.

@@ -47,7 +47,7 @@ That serves http://127.0.0.1:8080 on a development database. For a real one, set
     # … "status":"enough", … "shortages":[],"top_ups":[{"section":"cover","sheets":2}]
 
 ## Routes
-Each but `GET /healthz` takes a bearer token. `ADMIN_TOKEN` is that of account 1, an estimator, and works until that setting is changed. A write that's repeated within a day with the same `Idempotency-Key` header is done once, except that each request for a token makes a new one. A list takes `limit`, and `after` set to the last page's `next`.
+Each but `GET /healthz` takes a bearer token. `ADMIN_TOKEN` is that of account 1, an estimator, and works until that setting is changed. A write that one account repeats within a day with the same `Idempotency-Key` header is done once, except that each request for a token makes a new one. A list takes `limit`, and `after` set to the last page's `next`.
 
 | Route | Who | What it does |
 |-|-|-|
@@ -123,12 +123,19 @@ A *small order* has a `quantity` of 250 or less. At any safety above 0, each of 
 A job's `status`, `expected` and `shortages` use the ordinary losses. Its `top_ups` list each section that isn't enough by those, or isn't enough by today's safe ones, so a section can need one without being short. A top-up's `sheets` are the fewest that make the section enough by both, or null if that's too many to count. Issue them in place of the shortage's sheets. A closed job has none.
 
 ## Limits
+- **A loss from few pieces or runs is rough.** Where most runs are clean, a bad one that isn't a wreck counts in full.
+- **Runs that are alike, or all of 500 or fewer, can't tell the two losses apart.**
 - **Safety applies to each step,** so it isn't the chance that a job finishes.
 - **A high safety allows for any bad run that's learned from.** If five runs of 1,000 spoil 108 to 143, and two spoil 500 and 600, the margin is 9 at safety 70, and 279 at 80.
 - **The margin can be too small for an order far longer than any run.** It's learned from all that each run spoiled, which in a short run is mostly setup.
 - **A margin can add nothing to a very short run or reprint.** It's measured against whole pieces, but raises the loss before that's rounded. After five runs of 50 good that spoil 1, 1, 1, 2 and 2, a press that started at 0 and 1% has 0 and 2%, and a margin of 100 at safety 100, yet a run of 25 is still allowed one spoiled sheet. A new order of 25 has its ten spare, and gets 36 sheets, but a top-up to reprint 25 is only 26.
 - **One run can decide the running loss,** if it's the only one of its length. After 29 runs of 500 good and 110 spoiled, a press has 100 and 2%. One run of 1,000 and 110 makes that 110 and 0%, so an order of 100,000 gets 100,110 sheets in place of 102,100. The counts can't tell that run's luck from a real running loss, and holding to the starting proportions is worse when those are wrong.
-- **Accounts aren't listed or shut off.** To end someone's token, replace it with `POST /accounts/:id/token`, so keep a note of each account's number.
+- **An order is small by its quantity, not its sheets.** Its ten spare reach later machines only if the press prints them.
+- **A pallet that's recorded after its run ended starts another run,** until `ends_run` is corrected.
+- **A correction keeps no earlier counts.**
+- **Names that look alike can differ,** by invisible characters, other inner spaces or Turkish capitals.
+- **An idempotency key belongs to one account.** A pallet that another account retries is counted again.
+- **Accounts aren't listed or shut off.** To end someone's token, have account 1 replace it with `POST /accounts/:id/token`, so keep a note of each account's number. In an older database, any estimator may hold another account's token, even account 1's. It works until that account's is replaced.
 - **One caller's load isn't limited,** since everyone with a token works in the shop. With a page of the largest jobs, 40 listings at once held up a pallet for about 6 seconds.
 
 ## What's proved
@@ -158,8 +165,10 @@ A *fit* is the loss that's learned for a machine on a paper, with the runs that 
 **Losses,** given a machine's latest runs and its starting loss:
 - The fit is exactly the one that the other runs give without the wreck, however bad that was. With no wreck, every run is fitted.
 - More than half of the fitted runs spoiled no more than the loss allows them.
-- At least half spoiled as many pieces as the setup loss, and at least half spoiled as large a share as the running loss, rounded up to four places. So among three or more fitted runs, one bad run can't raise either loss past what another bears out.
-- It isn't proved that the loss suits an order of any particular size. One run can skew the split between the two losses, as "Wrecks" says. And if most runs spoiled nothing, however short they were, both losses are zero, whatever the long runs spoiled.
+- A loss that starts above nothing falls to nothing only if its fitted runs made at least 1,000 good pieces and spoiled none.
+- Where more than half of the fitted runs are clean, the loss is the one that "Short runs" describes.
+- Otherwise, at least half spoiled as many pieces as the setup loss, and at least half spoiled as large a share as the running loss, rounded up to four places. So among three or more such runs, one bad run can't raise either loss past what another bears out.
+- It isn't proved that the loss suits an order of any particular size. One run can skew the split between the two losses, as "Wrecks" says.
 
 **Margins,** given a fit:
 - The margin is the one that "Safety" describes, from the fitted runs alone. A higher safety never lowers it. Where both losses are zero it's 0, so even safety 100 then allows for no spoilage.
@@ -167,16 +176,19 @@ A *fit* is the loss that's learned for a machine on a paper, with the runs that 
 
 **Names:** no route writes a paper or a machine without first taking the lock on names, in the same transaction. That's a proof of which functions are called. The lock's SQL, and comparing the names, are only tested.
 
+**Tokens:** the token route makes one only if its caller is account 1, or is the account that it's for. Signing the caller in, and storing the token under that account, are only tested.
+
 The proofs cover the answers that are given, and don't rule out a request that fails with a server error. That totals don't overflow follows from the limits in NOTES.md, and is checked at run time.
 
 ## What's only tested
 - The SQL: saving entries, reading them in order, the lock, and that the stored runs agree with the entries. Drawn sequences of pallets, paper, corrections, changes of safety, closing and reopening are compared with the model in src/model.tests.
-- Finding a machine's latest 30 runs on a paper, filing their fit under that machine and paper, its `basis`, and how close a fit is.
+- Finding a machine's latest 30 runs on a paper, filing their fit under that machine and paper, its `basis`, scaling by totals, and how close a fit is.
 - That a whole job at safety 0 that goes as estimated is never warned, while the losses stay the same. At a higher safety it can be, since the ordinary loss rounds the rest of an open run up afresh.
 - That issuing a top-up clears it and its section's shortage, that top-ups are shown in the job's order, and that setting a job's safety leaves its entries alone.
 - That a new job is issued the paper of its estimate, with its spare sheets, which jobs are listed, the steps and sections that `GET /jobs/:id` shows, and the loss and margin that are shown by their route and beside each step of an estimate.
-- Refusing a malformed order or safety, an unknown machine, paper, step or section, an entry for a closed or full job, and a safety for a closed one.
+- Refusing a malformed order or safety, an unknown query parameter, machine, paper, step or section, an entry for a closed or full job, and a safety for a closed one.
 - That the close route closes a job, and that the reopen route reopens it.
 - That a correction which leaves out a field is refused, and changes nothing.
 - That a name is refused just when it's taken, even if requests arrive at once, and that stored twins stay apart.
+- That replacing a token locks its holder out, even if they're renewing it at that moment.
 - The JSON, roles, retries, and operators who act at once.
