@@ -386,6 +386,25 @@ test "a retry doesn't count a pallet twice, even if a reply is lost" {
   })
 }
 
+test "an idempotency key belongs to one account, whichever of its tokens is sent" {
+  with_shop(() => {
+    path = "/jobs/{start_job(1000, flyer)}/pallets"
+    ann = add_operator("ann")
+    first = [ann, admin()].map(client => record_under_key(client, path))
+    expect first[0] != first[1]
+
+    for at, id in [2, 1] {
+      renewed = with_token("renewed", admin().post("/accounts/{id}/token", "").text_at("token"))
+      expect record_under_key(renewed, path) == first[at]
+    }
+  })
+}
+
+fn record_under_key(client: TestClient, path: Str) -> Int {
+  keyed = client.with_header("idempotency-key", "pallet 1")
+  keyed.post(path, pallet_json(1, 100, 100)).int_at("entry_id")
+}
+
 // ## Learning
 
 // As "setup, running percent, basis, runs".
