@@ -26,6 +26,14 @@ with Keys, KeyChecks =
 
 fn with_server(scene: fn()) { test_db.run(main, database.Migrations.steps, scene) }
 
+// How many of the steps in src/database.stet come before "add_safety".
+const steps_before_safety = 10
+
+// Starts the server on rows that were stored before jobs had a safety, so it has to migrate them.
+fn with_old_database(rows: Sql, scene: fn()) {
+  test_db.run(main, database.Migrations.steps[..steps_before_safety], inserts: [rows], scene)
+}
+
 fn with_token(name: Str, token: Str) -> TestClient {
   as_user(name).with_header("authorization", "Bearer {token}")
 }
@@ -60,7 +68,7 @@ fn add_machine(name: Str, setup: Int, percent: Str) -> Int {
   admin().post("/machines", machine_json(name, setup, percent)).int_at("id")
 }
 
-test "only estimators hand out tokens, and a new token ends the last one" {
+test "an operator can't even renew their own token, and a new one from account 1 ends the last" {
   with_server(() => {
     ann = add_operator("ann")
     expect ann.get("/papers").status() == 200 and anonymous().get("/papers").status() == 401
@@ -158,15 +166,30 @@ test "estimators add machines, and change their starting losses" {
 
 // ## Estimates
 
-// Adds papers 1 and 2, and machines 1 to 3.
-fn with_shop(scene: fn()) {
+// A machine's name and starting loss.
+data ShopMachine { name: Text, setup: Int, percent: Text }
+
+// These are the machines of README.md's example.
+const usual_machines = [
+  ShopMachine { name: "Press", setup: 100, percent: "2" },
+  ShopMachine { name: "Folder", setup: 20, percent: "1" },
+  ShopMachine { name: "Binder", setup: 10, percent: "1" },
+]
+
+const digital_machines = [
+  ShopMachine { name: "Digital", setup: 0, percent: "1" },
+  ShopMachine { name: "Offset", setup: 100, percent: "2" },
+  ShopMachine { name: "Binder", setup: 2, percent: "1" },
+]
+
+// Paper 1 is Board and paper 2 is Silk. The machines are numbered from 1.
+fn with_shop(machines: [ShopMachine] = usual_machines, scene: fn()) {
   with_server(() => {
     _ = (add_paper("Board"), add_paper("Silk"))
-    _ = (
-      add_machine("Press", 100, "2"),
-      add_machine("Folder", 20, "1"),
-      add_machine("Binder", 10, "1"),
-    )
+    for machine in machines {
+      _ = add_machine(machine.name, machine.setup, machine.percent)
+    }
+
     scene()
   })
 }
@@ -185,6 +208,16 @@ const flyer: Str = `"sections": [{"name": "flyer", "paper_id": 1, "steps": [{"ma
 fn estimate(quantity: Int, made_as: Str) -> Reply {
   admin().post("/estimates", "\{\"quantity\": {quantity}, {made_as}}")
 }
+
+fn at_safety(safety: Int, made_as: Str) -> Text { "\"safety\": {safety}, {made_as}" }
+
+// What an estimate gives its first section.
+fn sheets_and_spare(quantity: Int, safety: Int, made_as: Str = flyer) -> (Int, Int) {
+  reply = estimate(quantity, at_safety(safety, made_as))
+  (reply.int_at("sections.0.sheets"), reply.int_at("sections.0.spare"))
+}
+
+fn sheets_for(flyers: Int, safety: Int = 0) -> Int { sheets_and_spare(flyers, safety).0 }
 
 test "an estimate works back through the binder, the folder, the cut and the press" {
   with_shop(() => {
@@ -663,8 +696,6 @@ test "a correction has to name an entry of that job and that kind" {
 
 // ## Wrecks
 
-fn sheets_for(quantity: Int) -> Int { estimate(quantity, flyer).int_at("sections.0.sheets") }
-
 // Three runs bear out the press's starting loss, and a fourth is wrecked. Returns the wreck's job
 // and its pallet.
 fn wreck_fourth_run() -> (Int, Int) {
@@ -750,14 +781,6 @@ test "a wreck is judged by today's starting loss, and there's none if that's zer
 
 // ## Names
 
-// Adds paper 1 and machine 1.
-fn with_one_press(scene: fn()) {
-  with_server(() => {
-    _ = (add_paper("Silk"), add_machine("Press", 100, "2"))
-    scene()
-  })
-}
-
 fn is_name_taken(reply: Reply) -> Bool {
   reply.status() == 409 and reply.text_at("code") == "name_taken"
 }
@@ -768,19 +791,19 @@ fn names_at(path: Str) -> List<Text> {
 }
 
 test "a paper can't be added again in another case, spacing or encoding" {
-  with_one_press(() => {
+  with_shop(() => {
     for name in ["silk", "Silk ", " SILK"] { expect is_name_taken(post_paper(name)) }
     for name in ["Silk 150", "Press", " Crème "] { expect post_paper(name).status() == 201 }
     for name in ["CRÈME", "Cre\u{300}me"] { expect is_name_taken(post_paper(name)) }
     expect post_paper("Creme").status() == 201
-    expect names_at("/papers") == ["Silk", "Silk 150", "Press", " Crème ", "Creme"]
+    expect names_at("/papers") == ["Board", "Silk", "Silk 150", "Press", " Crème ", "Creme"]
   })
 }
 
 test "a machine can take another spelling of its own name, but not of another's" {
-  with_one_press(() => {
+  with_shop(() => {
     expect is_name_taken(admin().post("/machines", machine_json("press ", 0, "0")))
-    path = "/machines/{add_machine("Folder", 20, "1")}"
+    path = "/machines/2"  // It's the folder.
     before = admin().get("/machines").body
     expect is_name_taken(admin().put(path, machine_json("PRESS", 0, "0")))
     expect admin().get("/machines").body == before
@@ -793,12 +816,12 @@ test "a machine can take another spelling of its own name, but not of another's"
 }
 
 test "of eight spellings of a paper that are added at once, one is kept" {
-  with_one_press(() => {
+  with_shop(() => {
     names: List<Text> = ["Matt", "matt", "MATT", "mAtt", "Matt ", " Matt", "matt ", " MATT "]
     replies = tasks.map_index(names.size, at => post_paper(names[at]))
     expect replies.count(is_name_taken) == 7
     kept = replies.find_where(reply => reply.status() == 201) else panic("one is added")
-    expect names_at("/papers") == ["Silk", names[kept]]
+    expect names_at("/papers") == ["Board", "Silk", names[kept]]
   })
 }
 
@@ -816,9 +839,7 @@ const shop_with_twins: Sql = """
   insert into run values (3, 1, 1, 1, 1000, 240)
   """
 
-fn with_twins(scene: fn()) {
-  test_db.run(main, database.Migrations.steps[..10], inserts: [shop_with_twins], scene)
-}
+fn with_twins(scene: fn()) { with_old_database(shop_with_twins, scene) }
 
 test "twins that were stored already stay apart, and each machine's loss can still be changed" {
   with_twins(() => {
@@ -971,12 +992,6 @@ fn margin_at(safety: Int) -> Int {
   admin().get("/machines/1/losses/1?safety={safety}").int_at("margin_percent")
 }
 
-fn at_safety(safety: Int, made_as: Str) -> Text { "\"safety\": {safety}, {made_as}" }
-
-fn sheets_at(safety: Int) -> Int {
-  estimate(1000, at_safety(safety, flyer)).int_at("sections.0.sheets")
-}
-
 fn is_bad_safety(reply: Reply) -> Bool {
   reply.status() == 400 and reply.text_at("field") == "safety"
 }
@@ -1027,7 +1042,7 @@ test "a route that has a safety names any query parameter that it doesn't take, 
   query = name.percent_encode() + (value.map(text => "={text.percent_encode()}") else "")
   if query.is_empty() { return }
 
-  with_one_press(() => {
+  with_shop(() => {
     job = start_job(1000, flyer)
     before = test_db.read_rows()
     for reply in [
@@ -1053,7 +1068,8 @@ test "a margin is at least 25 until there are five runs, and then covers enough 
     print_flyers(1000, 143)
     expect loss_of(1, 1) == "100, 2.0000, scaled, 5"
     expect [60, 61, 80, 81, 100].map(margin_at) == [0, 10, 10, 20, 20]
-    expect [60, 61, 80, 81, 100].map(sheets_at) == [1120, 1132, 1132, 1144, 1144]
+    expect [60, 61, 80, 81, 100].map(safety => sheets_for(1000, safety))
+      == [1120, 1132, 1132, 1144, 1144]
     expect admin().get("/machines/1/losses/1?safety=100").body
       == `{"loss":{"setup":100,"running_percent":2.0000},"basis":"scaled","runs":5,`
         + `"margin_percent":20}`
@@ -1068,7 +1084,7 @@ test "a margin leaves out a wreck, and allows for bad runs that are learned from
     print_flyers(1000, 500)
     expect loss_of(1, 1) == "110, 2.2000, scaled, 7"
     expect [70, 80, 100].map(margin_at) == [9, 279, 355]
-    expect [70, 80, 100].map(sheets_at) == [1144, 1501, 1602]
+    expect [70, 80, 100].map(safety => sheets_for(1000, safety)) == [1144, 1501, 1602]
   })
 }
 
@@ -1103,7 +1119,7 @@ test "the limit on a section's sheets counts its spare ones" {
   })
 }
 
-test "a press that spoils nothing needs no spare sheets" {
+test "a press that spoils nothing has no margin, so an order of 1,000 gets no spare sheets" {
   with_shop(() => {
     _ = admin().put("/machines/1", machine_json("Press", 0, "0"))
     reply = estimate(1000, at_safety(100, flyer))
@@ -1262,7 +1278,7 @@ const shop_without_safety: Sql = """
   """
 
 test "a job that was stored before there were safeties has 0, and can be given one" {
-  test_db.run(main, database.Migrations.steps[..10], inserts: [shop_without_safety], () => {
+  with_old_database(shop_without_safety, () => {
     job = admin().get("/jobs/1")
     expect job.text_at("status") == "short" and job.json_at("shortages") == text_shortage
     expect job.int_at("safety") == 0 and job.json_at("top_ups") == top_ups_at_0
@@ -1272,27 +1288,8 @@ test "a job that was stored before there were safeties has 0, and can be given o
 
 // ## Small orders
 
-// Adds papers 1 and 2, and machines 1 to 3. So `flyer` is on Silk, on the digital press.
-fn with_digital_shop(scene: fn()) {
-  with_server(() => {
-    _ = (add_paper("Silk"), add_paper("Board"))
-    _ = (
-      add_machine("Digital", 0, "1"),
-      add_machine("Offset", 100, "2"),
-      add_machine("Binder", 2, "1"),
-    )
-    scene()
-  })
-}
-
-// These are the first section's.
-fn sheets_and_spare(quantity: Int, safety: Int, made_as: Str = flyer) -> (Int, Int) {
-  reply = estimate(quantity, at_safety(safety, made_as))
-  (reply.int_at("sections.0.sheets"), reply.int_at("sections.0.spare"))
-}
-
 test "a small order gets ten spare sheets at any safety above 0, which its steps don't count" {
-  with_digital_shop(() => {
+  with_shop(digital_machines, () => {
     expect estimate(50, flyer).json_at("papers") == `[{"paper_id":1,"sheets":51,"spare":0}]`
     expect sheets_and_spare(50, 0) == (51, 0)
     expect estimate(50, at_safety(each(1, 90), flyer)).json_at("sections.0")
@@ -1303,14 +1300,14 @@ test "a small order gets ten spare sheets at any safety above 0, which its steps
 }
 
 test "an order of up to 250 is small, and a large one doesn't need ten spare sheets" {
-  with_digital_shop(() => {
+  with_shop(digital_machines, () => {
     expect [1, 250, 1000, 5000].map(quantity => sheets_and_spare(quantity, 90))
       == [(12, 10), (263, 10), (1013, 3), (5063, 13)]
   })
 }
 
 test "an order of over 250 gets no fewer sheets than one of 250" {
-  with_digital_shop(() => {
+  with_shop(digital_machines, () => {
     expect [251, 258, 259, 260].map(quantity => sheets_and_spare(quantity, 90))
       == [(263, 9), (263, 2), (263, 1), (264, 1)]
     expect sheets_and_spare(251, 0) == (254, 0)
@@ -1324,7 +1321,7 @@ test "an order of over 250 gets no fewer sheets than one of 250" {
 }
 
 test "ten spare sheets aren't added to a margin that has them, but are where nothing is lost" {
-  with_digital_shop(() => {
+  with_shop(digital_machines, () => {
     on_offset = flyer.replace(`"machine_id": 1`, `"machine_id": 2`)
     expect sheets_and_spare(50, 90, on_offset) == (177, 26)
 
@@ -1334,31 +1331,32 @@ test "ten spare sheets aren't added to a margin that has them, but are where not
   })
 }
 
+// Paper 2 comes first, to show that an estimate lists papers in the order of their sections.
 const book_with_plates: Str = """
   "sections": [
-    \{"name": "cover", "paper_id": 2, "steps": [\{"machine_id": 1, "cut_into": 4}]},
-    \{"name": "text", "paper_id": 1, "per_book": 2, "steps": [\{"machine_id": 1}]},
-    \{"name": "plates", "paper_id": 1, "steps": [\{"machine_id": 2}]}],
-  "binding": \{"paper_id": 1, "steps": [\{"machine_id": 3}]}
+    \{"name": "text", "paper_id": 2, "per_book": 2, "steps": [\{"machine_id": 1}]},
+    \{"name": "cover", "paper_id": 1, "steps": [\{"machine_id": 1, "cut_into": 4}]},
+    \{"name": "plates", "paper_id": 2, "steps": [\{"machine_id": 2}]}],
+  "binding": \{"paper_id": 2, "steps": [\{"machine_id": 3}]}
   """
 
 test "each section of a small book has ten blank sheets spare, whatever its cuts and its share" {
-  with_digital_shop(() => {
+  with_shop(digital_machines, () => {
     reply = estimate(100, at_safety(90, book_with_plates))
-    expect [0, 1, 2].map(at => reply.int_at("sections.{at}.sheets")) == [37, 219, 233]
+    expect [0, 1, 2].map(at => reply.int_at("sections.{at}.sheets")) == [219, 37, 233]
     expect [0, 1, 2].map(at => reply.int_at("sections.{at}.spare")) == [10, 10, 27]
     expect reply.json_at("papers")
-      == `[{"paper_id":2,"sheets":37,"spare":10},{"paper_id":1,"sheets":452,"spare":37}]`
+      == `[{"paper_id":2,"sheets":452,"spare":37},{"paper_id":1,"sheets":37,"spare":10}]`
     expect ["good", "spoiled", "margin_percent"].map(field => reply.int_at("binding.0.{field}"))
       == [100, 5, 25]
 
     job = admin().get("/jobs/{start_job(100, at_safety(90, book_with_plates))}")
-    expect [0, 1, 2].map(at => job.int_at("sections.{at}.sheets")) == [37, 219, 233]
+    expect [0, 1, 2].map(at => job.int_at("sections.{at}.sheets")) == [219, 37, 233]
   })
 }
 
 test "a small job is issued its ten spare sheets, and can use them up without a warning" {
-  with_digital_shop(() => {
+  with_shop(digital_machines, () => {
     job = start_job(50, at_safety(90, flyer))
     shown = admin().get("/jobs/{job}")
     expect shown.int_at("sections.0.sheets") == 61 and shown.int_at("expected") == 60
@@ -1368,7 +1366,7 @@ test "a small job is issued its ten spare sheets, and can use them up without a 
 }
 
 test "raising a small job's safety doesn't ask for ten spare sheets" {
-  with_digital_shop(() => {
+  with_shop(digital_machines, () => {
     job = start_job(50, flyer)
     expect admin().get("/jobs/{job}").int_at("sections.0.sheets") == 51
     safer = set_safety(job, 90)
@@ -1378,7 +1376,7 @@ test "raising a small job's safety doesn't ask for ten spare sheets" {
 }
 
 test "a small order has ten spare sheets where a learned margin adds nothing" {
-  with_digital_shop(() => {
+  with_shop(digital_machines, () => {
     for spoiled in [1, 1, 1, 2, 2] { print_flyers(50, spoiled) }
     expect loss_of(1, 1) == "0, 2.0000, scaled, 5" and margin_at(100) == 100
     expect sheets_and_spare(25, 100) == (36, 10) and sheets_and_spare(50, 100) == (61, 10)
@@ -1386,7 +1384,7 @@ test "a small order has ten spare sheets where a learned margin adds nothing" {
 }
 
 test "the limit on a section's sheets counts a small order's ten" {
-  with_digital_shop(() => {
+  with_shop(digital_machines, () => {
     _ = admin().put("/machines/1", machine_json("Digital", 1, "0"))
     job = start_job(1, flyer)
     for _ in 0..5 {
@@ -1420,7 +1418,7 @@ test "estimates on both sides of 250 agree with piles that are moved by hand, an
     .replace(`"cut_into": 4`, "\"cut_into\": {cut_into}")
     .replace(`"per_book": 2`, "\"per_book\": {per_book}")
   made = json.decode<Layout>("\{{made_as}}")
-  with_digital_shop(() => {
+  with_shop(digital_machines, () => {
     var ordinary = Map<Int, Loss>()
     for at, (setup, percent) in drawn_losses {
       body = machine_json("machine {at}", setup, "{percent}")
@@ -1456,7 +1454,7 @@ fn print_runs(times: Int, good: Int, spoiled: Int) {
 
 test "clean short runs don't erase the loss that the long runs show" {
   set_time_limit(120s)
-  with_digital_shop(() => {
+  with_shop(digital_machines, () => {
     print_runs(14, 10_000, 100)
     print_runs(16, 25, 0)
     expect loss_of(1, 1) == "0, 0.9972, fitted, 30"
@@ -1466,7 +1464,7 @@ test "clean short runs don't erase the loss that the long runs show" {
 
 test "if just half of the runs are clean, they're fitted by medians" {
   set_time_limit(120s)
-  with_digital_shop(() => {
+  with_shop(digital_machines, () => {
     print_runs(15, 10_000, 100)
     print_runs(15, 25, 0)
     expect loss_of(1, 1) == "0, 1.0000, fitted, 30"
@@ -1475,7 +1473,7 @@ test "if just half of the runs are clean, they're fitted by medians" {
 
 test "short runs that are mostly clean teach the share that they spoiled in all" {
   set_time_limit(120s)
-  with_digital_shop(() => {
+  with_shop(digital_machines, () => {
     print_runs(18, 50, 0)
     print_runs(12, 50, 1)
     expect loss_of(1, 1) == "0, 0.8000, scaled, 30"
@@ -1484,7 +1482,7 @@ test "short runs that are mostly clean teach the share that they spoiled in all"
 }
 
 test "a clean run of under 1,000 leaves the starting loss, and still has a margin" {
-  with_digital_shop(() => {
+  with_shop(digital_machines, () => {
     print_flyers(each(25, 999), 0)
     expect loss_of(1, 1) == "0, 1.0000, starting, 1"
     expect sheets_for(10_000) == 10_100 and sheets_and_spare(10_000, 90) == (10_125, 25)
@@ -1499,14 +1497,14 @@ test "a clean short run leaves the starting setup too" {
 }
 
 test "a clean run of 1,000 takes the loss to nothing" {
-  with_digital_shop(() => {
+  with_shop(digital_machines, () => {
     print_flyers(1000, 0)
     expect loss_of(1, 1) == "0, 0.0000, scaled, 1"
   })
 }
 
 test "a wreck's pieces don't count toward the 1,000" {
-  with_digital_shop(() => {
+  with_shop(digital_machines, () => {
     print_runs(2, 25, 0)
     print_flyers(10_000, 100)
     expect loss_of(1, 1) == "0, 1.0000, starting, 2"
@@ -1515,7 +1513,7 @@ test "a wreck's pieces don't count toward the 1,000" {
 }
 
 test "runs that leave the starting loss still teach its margin" {
-  with_digital_shop(() => {
+  with_shop(digital_machines, () => {
     print_runs(5, 25, 0)
     expect loss_of(1, 1) == "0, 1.0000, starting, 5" and margin_at(100) == 0
     print_runs(2, 25, 3)
@@ -1530,7 +1528,7 @@ test "short runs teach all of their running loss" {
     ("1", 101, 1, "0, 0.9678, scaled, 30", 10_097),
     ("0.1", 200, 4, "0, 2.0000, scaled, 30", 10_200),
   )
-  with_digital_shop(() => {
+  with_shop(digital_machines, () => {
     _ = admin().put("/machines/1", machine_json("Digital", 0, starting))
     print_runs(30, good, spoiled)
     expect loss_of(1, 1) == loss
