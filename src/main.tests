@@ -15,16 +15,22 @@ import ./loss { Loss }
 import ./losses { LossView }
 import ./margin { Safety, margin_of }
 import ./model
+import ./scenes/shop {
+  add_machine, add_operator, add_paper, add_person, admin, at_safety, binder, booklet, cover_press,
+  digital_machines, estimate, flyer, folder, issue, job_json, loss_of, machine_json, margin_at,
+  pallet_json, paper_json, post_paper, print_flyers, report, set_safety, sheets_and_spare,
+  sheets_for, start_job, starting_press, text_press, warnings_in, with_shop, with_token,
+}
 
 with scenarios
 
-const admin_token: Str = "the admin's token for tests"
+pub const admin_token: Str = "the admin's token for tests"
 
 // The test database accepts any client, so its password is empty.
 with Keys, KeyChecks =
   FakeKeys.with_keys([("DATABASE_URL", "".bytes), ("ADMIN_TOKEN", admin_token.bytes)])
 
-fn with_server(scene: fn()) { test_db.run(main, database.Migrations.steps, scene) }
+pub fn with_server(scene: fn()) { test_db.run(main, database.Migrations.steps, scene) }
 
 // How many of the steps in src/database.stet come before "add_safety".
 const steps_before_safety = 10
@@ -32,40 +38,6 @@ const steps_before_safety = 10
 // Starts the server on rows that were stored before jobs had a safety, so it has to migrate them.
 fn with_old_database(rows: Sql, scene: fn()) {
   test_db.run(main, database.Migrations.steps[..steps_before_safety], inserts: [rows], scene)
-}
-
-fn with_token(name: Str, token: Str) -> TestClient {
-  as_user(name).with_header("authorization", "Bearer {token}")
-}
-
-fn admin() -> TestClient { with_token("admin", admin_token) }
-
-fn add_person(name: Str, role: Str) -> TestClient {
-  body = json.object().text("name", name).text("role", role).finish()
-  id = admin().post("/accounts", body).int_at("id")
-  with_token(name, admin().post("/accounts/{id}/token", "").text_at("token"))
-}
-
-fn add_operator(name: Str) -> TestClient { add_person(name, "operator") }
-
-fn post_paper(name: Str) -> Reply {
-  admin().post("/papers", json.object().text("name", name).finish())
-}
-
-fn add_paper(name: Str) -> Int { post_paper(name).int_at("id") }
-
-fn machine_json(name: Str, setup: Int, percent: Str) -> Text {
-  `{"name":"`
-    + name
-    + `","starting_loss":{"setup":`
-    + "{setup}"
-    + `,"running_percent":`
-    + percent
-    + `}}`
-}
-
-fn add_machine(name: Str, setup: Int, percent: Str) -> Int {
-  admin().post("/machines", machine_json(name, setup, percent)).int_at("id")
 }
 
 test "an operator can't even renew their own token, and a new one from account 1 ends the last" {
@@ -166,59 +138,6 @@ test "estimators add machines, and change their starting losses" {
 
 // ## Estimates
 
-// A machine's name and starting loss.
-data ShopMachine { name: Text, setup: Int, percent: Text }
-
-// These are the machines of README.md's example.
-const usual_machines = [
-  ShopMachine { name: "Press", setup: 100, percent: "2" },
-  ShopMachine { name: "Folder", setup: 20, percent: "1" },
-  ShopMachine { name: "Binder", setup: 10, percent: "1" },
-]
-
-const digital_machines = [
-  ShopMachine { name: "Digital", setup: 0, percent: "1" },
-  ShopMachine { name: "Offset", setup: 100, percent: "2" },
-  ShopMachine { name: "Binder", setup: 2, percent: "1" },
-]
-
-// Paper 1 is Board and paper 2 is Silk. The machines are numbered from 1.
-fn with_shop(machines: [ShopMachine] = usual_machines, scene: fn()) {
-  with_server(() => {
-    _ = (add_paper("Board"), add_paper("Silk"))
-    for machine in machines {
-      _ = add_machine(machine.name, machine.setup, machine.percent)
-    }
-
-    scene()
-  })
-}
-
-// The cover is printed four to a sheet, and each book has two folded text sheets.
-const booklet: Str = """
-  "sections": [
-    \{"name": "cover", "paper_id": 1, "steps": [\{"machine_id": 1, "cut_into": 4}]},
-    \{"name": "text", "paper_id": 2, "per_book": 2,
-      "steps": [\{"machine_id": 1}, \{"machine_id": 2}]}],
-  "binding": \{"paper_id": 2, "steps": [\{"machine_id": 3}]}
-  """
-
-const flyer: Str = `"sections": [{"name": "flyer", "paper_id": 1, "steps": [{"machine_id": 1}]}]`
-
-fn estimate(quantity: Int, made_as: Str) -> Reply {
-  admin().post("/estimates", "\{\"quantity\": {quantity}, {made_as}}")
-}
-
-fn at_safety(safety: Int, made_as: Str) -> Text { "\"safety\": {safety}, {made_as}" }
-
-// What an estimate gives its first section.
-fn sheets_and_spare(quantity: Int, safety: Int, made_as: Str = flyer) -> (Int, Int) {
-  reply = estimate(quantity, at_safety(safety, made_as))
-  (reply.int_at("sections.0.sheets"), reply.int_at("sections.0.spare"))
-}
-
-fn sheets_for(flyers: Int, safety: Int = 0) -> Int { sheets_and_spare(flyers, safety).0 }
-
 test "an estimate works back through the binder, the folder, the cut and the press" {
   with_shop(() => {
     reply = estimate(1000, booklet)
@@ -268,14 +187,6 @@ test "an order that needs exactly the most sheets is accepted" {
 
 // ## Jobs
 
-fn job_json(quantity: Int, made_as: Str) -> Text {
-  "\{\"name\": \"Annual report\", \"quantity\": {quantity}, {made_as}}"
-}
-
-fn start_job(quantity: Int, made_as: Str) -> Int {
-  admin().post("/jobs", job_json(quantity, made_as)).int_at("id")
-}
-
 test "a job starts with the paper of its estimate" {
   with_shop(() => {
     ann = add_operator("ann")
@@ -293,33 +204,6 @@ test "a job starts with the paper of its estimate" {
 }
 
 // ## Pallets
-
-// The steps of `booklet`.
-const cover_press = 1
-const text_press = 2
-const folder = 3
-const binder = 4
-
-fn pallet_json(step: Int, good: Int, spoiled: Int, ends_run: Bool = false) -> Text {
-  json.object()
-    .put("step", step)
-    .put("good", good)
-    .put("spoiled", spoiled)
-    .put("ends_run", ends_run)
-    .finish()
-}
-
-fn report(job: Int, step: Int, good: Int, spoiled: Int, ends_run: Bool = false) -> Reply {
-  admin().post("/jobs/{job}/pallets", pallet_json(step, good, spoiled, ends_run))
-}
-
-fn paper_json(section: Str, sheets: Int) -> Text {
-  json.object().text("section", section).put("sheets", sheets).finish()
-}
-
-fn issue(job: Int, section: Str, sheets: Int) -> Reply {
-  admin().post("/jobs/{job}/paper", paper_json(section, sheets))
-}
 
 test "a job that falls short is told what to reprint, and that finishes it" {
   with_shop(() => {
@@ -439,19 +323,6 @@ fn record_under_key(client: TestClient, path: Str) -> Int {
 }
 
 // ## Learning
-
-// As "setup, running percent, basis, runs".
-fn loss_of(machine: Int, paper: Int) -> Text {
-  reply = admin().get("/machines/{machine}/losses/{paper}")
-  loss = "{reply.int_at("loss.setup")}, {reply.json_at("loss.running_percent")}"
-  "{loss}, {reply.text_at("basis")}, {reply.int_at("runs")}"
-}
-
-const starting_press: Str = "100, 2.0000, starting, 0"
-
-fn print_flyers(good: Int, spoiled: Int) {
-  expect report(start_job(100_000, flyer), 1, good, spoiled, ends_run: true).status() == 201
-}
 
 test "a machine's losses are learned for each paper, from runs that have ended" {
   with_shop(() => {
@@ -988,10 +859,6 @@ test "the list of running jobs has each one's warnings" {
 
 // ## Safety
 
-fn margin_at(safety: Int) -> Int {
-  admin().get("/machines/1/losses/1?safety={safety}").int_at("margin_percent")
-}
-
 fn is_bad_safety(reply: Reply) -> Bool {
   reply.status() == 400 and reply.text_at("field") == "safety"
 }
@@ -1158,15 +1025,6 @@ test "a job is issued its spare sheets and keeps its safety, but is forecast by 
 
 // ## Top-ups
 
-// The status of a job of flyers after an entry, and the sheets of its shortage and its top-up.
-fn warnings_in(reply: Reply) -> (Text, List<Int>, List<Int>) {
-  (reply.text_at("job.status"), sheets_in(reply, "job.shortages"), sheets_in(reply, "job.top_ups"))
-}
-
-fn sheets_in(reply: Reply, list: Str) -> List<Int> {
-  List.filled_by(reply.int_at("{list}.size"), at => reply.int_at("{list}.{at}.sheets"))
-}
-
 test "a job can need a top-up without being short, and issuing it clears both" {
   with_shop(() => {
     job = start_job(1000, at_safety(90, flyer))
@@ -1209,10 +1067,6 @@ test "a top-up can be too large to count in a job that isn't short" {
 }
 
 // ## Changing a job's safety
-
-fn set_safety(job: Int, safety: Int) -> Reply {
-  admin().put("/jobs/{job}/safety", json.object().put("safety", safety).finish())
-}
 
 // These are of README.md's example, after the folder's bad day.
 const text_shortage: Str = `[{"section":"text","sheets":163,"enough_for":970}]`
