@@ -1,12 +1,8 @@
 // These tests run the real server beside an empty database, on a simulated network and clock.
 import json
-import keys { FakeKeys }
 import sql
 import tasks
-import server/access_test { Customer }
-import server/db { Schema }
-import server/request_search
-import server/scenarios { Reply, TestClient, anonymous, as_user }
+import server/scenarios { Reply, TestClient }
 import server/test_db
 import ./fit
 import ./job_store { Paper }
@@ -16,125 +12,13 @@ import ./losses { LossView }
 import ./margin { Safety, margin_of }
 import ./model
 import ./scenes/shop {
-  add_machine, add_operator, add_paper, add_person, admin, at_safety, binder, booklet, cover_press,
+  add_machine, add_operator, add_paper, admin, at_safety, binder, booklet, cover_press,
   digital_machines, estimate, flyer, folder, issue, job_json, loss_of, machine_json, margin_at,
-  pallet_json, paper_json, post_paper, print_flyers, report, set_safety, sheets_and_spare,
-  sheets_for, start_job, starting_press, text_press, warnings_in, with_shop, with_token,
+  pallet_json, paper_json, print_flyers, report, set_safety, sheets_and_spare, sheets_for,
+  start_job, starting_press, text_press, warnings_in, with_shop, with_token,
 }
 
-with scenarios
-
-pub const admin_token: Str = "the admin's token for tests"
-
-// The test database accepts any client, so its password is empty.
-with Keys, KeyChecks =
-  FakeKeys.with_keys([("DATABASE_URL", "".bytes), ("ADMIN_TOKEN", admin_token.bytes)])
-
-pub fn with_server(scene: fn()) { test_db.run(main, database.Migrations.steps, scene) }
-
-// How many of the steps in src/database.stet come before "add_safety".
-const steps_before_safety = 10
-
-// Starts the server on rows that were stored before jobs had a safety, so it has to migrate them.
-fn with_old_database(rows: Sql, scene: fn()) {
-  test_db.run(main, database.Migrations.steps[..steps_before_safety], inserts: [rows], scene)
-}
-
-test "an operator can't even renew their own token, and a new one from account 1 ends the last" {
-  with_server(() => {
-    ann = add_operator("ann")
-    expect ann.get("/papers").status() == 200 and anonymous().get("/papers").status() == 401
-    expect ann.post("/accounts/2/token", "").status() == 403
-    expect admin().post("/accounts/2/token", "").status() == 201
-    expect ann.get("/papers").status() == 401
-  })
-}
-
-test "a new token for the admin's account doesn't end ADMIN_TOKEN" {
-  with_server(() => {
-    second = with_token("second", admin().post("/accounts/1/token", "").text_at("token"))
-    expect second.get("/papers").status() == 200 and admin().get("/papers").status() == 200
-  })
-}
-
-test "an estimator can only replace their own token, so replacing that locks them out" {
-  with_server(() => {
-    (eve, ann) = (add_person("eve", "estimator"), add_operator("ann"))  // They're 2 and 3.
-    expect eve.post("/accounts", `{"name":"bo","role":"estimator"}`).int_at("id") == 4
-
-    before = test_db.read_rows()
-    for id in [1, 3, 4, 999] { expect eve.post("/accounts/{id}/token", "").status() == 403 }
-    for id in [1, 2, 3, 999] { expect ann.post("/accounts/{id}/token", "").status() == 403 }
-    expect admin().post("/accounts/999/token", "").status() == 404
-    expect test_db.read_rows() == before and ann.get("/papers").status() == 200
-
-    renewed = with_token("eve", eve.post("/accounts/2/token", "").text_at("token"))
-    expect renewed.get("/papers").status() == 200
-    expect admin().post("/accounts/2/token", "").status() == 201
-    expect eve.get("/papers").status() == 401 and renewed.get("/papers").status() == 401
-  })
-}
-
-test "someone who renews their token while the admin replaces it is still locked out" {
-  set_time_limit(5m)
-  with_server(() => {
-    _ = add_person("eve", "estimator")
-    path = "/accounts/{each(2, 1)}/token"
-    leaver = with_token("leaver", admin().post(path, "").text_at("token"))
-    callers = each([leaver, admin()], [admin(), leaver])
-    replies = simulate(only: [], () => tasks.map_index(2, at => callers[at].post(path, "")))
-
-    expect leaver.get("/papers").status() == 401
-    for at, reply in replies {
-      is_admin = callers[at].name == "admin"
-      if not is_admin and reply.status() == 401 { continue }
-      holder = with_token("holder", reply.text_at("token"))
-      expect holder.get("/papers").status() == if is_admin { 200 } else { 401 }
-    }
-  })
-}
-
-test "account 1 can hand out tokens with its stored token too" {
-  with_server(() => {
-    ann = add_operator("ann")
-    second = with_token("second", admin().post("/accounts/1/token", "").text_at("token"))
-    expect second.post("/accounts/2/token", "").status() == 201
-    expect ann.get("/papers").status() == 401
-  })
-}
-
-test "estimators add papers, each with a name of its own" {
-  with_server(() => {
-    _ = add_paper("Silk 130")
-    expect admin().post("/papers", `{"name":"Silk 130"}`).text_at("code") == "name_taken"
-    expect admin().post("/papers", `{"name":" "}`).status() == 400
-
-    ann = add_operator("ann")
-    expect ann.post("/papers", `{"name":"Board"}`).status() == 403
-    expect ann.get("/papers").json_at("items") == `[{"id":1,"name":"Silk 130"}]`
-  })
-}
-
-test "estimators add machines, and change their starting losses" {
-  with_server(() => {
-    _ = add_machine("Press", 100, "2.5")
-    _ = add_machine("Folder", 20, "1")
-    expect admin().post("/machines", machine_json("Press", 0, "0")).status() == 409
-    expect admin().post("/machines", machine_json("Binder", -1, "0")).status() == 400
-    expect admin().post("/machines", machine_json("Binder", 0, "100.1")).status() == 400
-
-    expect admin().put("/machines/1", machine_json("Press", 80, "0.125")).status() == 200
-    taken = admin().put("/machines/1", machine_json("Folder", 0, "0"))
-    expect taken.status() == 409
-    expect taken.body == admin().post("/machines", machine_json("Folder", 0, "0")).body
-    expect admin().put("/machines/9", machine_json("Binder", 0, "0")).status() == 404
-
-    ann = add_operator("ann")
-    expect ann.put("/machines/1", machine_json("Press", 0, "0")).status() == 403
-    expect ann.get("/machines").json_at("items.0.starting_loss")
-      == `{"setup":80,"running_percent":0.1250}`
-  })
-}
+with main
 
 // ## Estimates
 
@@ -543,7 +427,7 @@ test "a correction can't take away what a later step has used" {
 
 test "a corrected entry keeps its place, however Postgres finds the rows" {
   // Without the index, a row that was updated is found after the others.
-  test_db.run(main, database.Migrations.steps, inserts: ["drop index entry_by_job"], () => {
+  with_server(["drop index entry_by_job"], () => {
     _ = (add_paper("Board"), add_machine("Press", 100, "2"))
     job = start_job(1000, flyer)
     _ = report(job, 1, 500, 100)
@@ -647,174 +531,6 @@ test "a wreck is judged by today's starting loss, and there's none if that's zer
     _ = admin().put("/machines/1", machine_json("Press", 100, "2"))
     expect loss_of(1, 1) == "100, 2.0000, fitted, 3"
     expect sheets_for(100) == 202 and sheets_for(5000) == 5200
-  })
-}
-
-// ## Names
-
-fn is_name_taken(reply: Reply) -> Bool {
-  reply.status() == 409 and reply.text_at("code") == "name_taken"
-}
-
-fn names_at(path: Str) -> List<Text> {
-  listed = admin().get(path)
-  List.filled_by(listed.int_at("items.size"), at => listed.text_at("items.{at}.name"))
-}
-
-test "a paper can't be added again in another case, spacing or encoding" {
-  with_shop(() => {
-    for name in ["silk", "Silk ", " SILK"] { expect is_name_taken(post_paper(name)) }
-    for name in ["Silk 150", "Press", " Crème "] { expect post_paper(name).status() == 201 }
-    for name in ["CRÈME", "Cre\u{300}me"] { expect is_name_taken(post_paper(name)) }
-    expect post_paper("Creme").status() == 201
-    expect names_at("/papers") == ["Board", "Silk", "Silk 150", "Press", " Crème ", "Creme"]
-  })
-}
-
-test "a machine can take another spelling of its own name, but not of another's" {
-  with_shop(() => {
-    expect is_name_taken(admin().post("/machines", machine_json("press ", 0, "0")))
-    path = "/machines/2"  // It's the folder.
-    before = admin().get("/machines").body
-    expect is_name_taken(admin().put(path, machine_json("PRESS", 0, "0")))
-    expect admin().get("/machines").body == before
-
-    expect admin().put(path, machine_json("FOLDER", 20, "1")).status() == 200
-    expect admin().put(path, machine_json("Folder 2", 20, "1")).status() == 200
-    expect admin().post("/machines", machine_json("folder", 20, "1")).status() == 201
-    expect admin().put("/machines/9", machine_json("Press", 0, "0")).status() == 404
-  })
-}
-
-test "of eight spellings of a paper that are added at once, one is kept" {
-  with_shop(() => {
-    names: List<Text> = ["Matt", "matt", "MATT", "mAtt", "Matt ", " Matt", "matt ", " MATT "]
-    replies = tasks.map_index(names.size, at => post_paper(names[at]))
-    expect replies.count(is_name_taken) == 7
-    kept = replies.find_where(reply => reply.status() == 201) else panic("one is added")
-    expect names_at("/papers") == ["Board", "Silk", names[kept]]
-  })
-}
-
-// A shop from when names were compared exactly. "Press" has learned 200 and 4% on "Silk".
-const shop_with_twins: Sql = """
-  insert into paper (name) values ('Silk'), ('Silk ');
-  insert into machine (name, setup, running_percent) values ('Press', 100, 2), ('press', 100, 2);
-  insert into job (name, quantity, layout) values ('Flyers', 1000,
-    '\{"sections": [\{"name": "text", "paper_id": 1, "per_book": 1,
-      "steps": [\{"machine_id": 1, "cut_into": 1}]}]}');
-  insert into entry (job_id, section, sheets, recorded_by)
-  values (1, 'text', 1120, 1), (1, 'text', 120, 1);
-  insert into entry (job_id, step, good, spoiled, ends_run, recorded_by)
-  values (1, 1, 1000, 240, true, 1);
-  insert into run values (3, 1, 1, 1, 1000, 240)
-  """
-
-fn with_twins(scene: fn()) { with_old_database(shop_with_twins, scene) }
-
-test "twins that were stored already stay apart, and each machine's loss can still be changed" {
-  with_twins(() => {
-    expect names_at("/papers") == ["Silk", "Silk "] and names_at("/machines") == ["Press", "press"]
-    expect admin().get("/jobs/1").text_at("status") == "complete"
-    on_twin = flyer.replace(`"paper_id": 1`, `"paper_id": 2`)
-    expect sheets_for(5000) == 5400 and estimate(5000, on_twin).int_at("sections.0.sheets") == 5200
-    expect is_name_taken(post_paper("SILK"))
-
-    for (id, name) in [(2, "press"), (1, "Press")] {
-      expect admin().put("/machines/{id}", machine_json(name, 50, "1")).status() == 200
-      expect is_name_taken(admin().put("/machines/{id}", machine_json("PRESS", 0, "0")))
-      expect loss_of(id, 2) == "50, 1.0000, starting, 0"
-    }
-  })
-}
-
-// Each row is one name. They're written by hand, so as to share nothing with the code.
-const spellings: List<List<Text>> = [
-  ["Press", "press", "PRESS", " Press "],
-  ["Silk", "Silk ", "silk", "\u{a0}SILK\u{3000}"],
-  ["Crème", " Crème ", "CRÈME", "Cre\u{300}me"],
-  ["Creme", "creme", "CREME ", " cReme"],
-  ["Cre me", "cre me", "CRE ME", " Cre me "],
-]
-
-type NameRow = Int where 0 <= it <= 4
-type Spelling = Int where 0 <= it <= 3
-
-// `rename` picks among the machines that there are.
-type Naming = add_paper | add_machine | rename(machine: Handful)
-
-fn expect_unless_taken(is_taken: Bool, status: Int, send: fn() -> Reply) {
-  before = test_db.read_rows()
-  reply = send()
-  if is_taken {
-    expect is_name_taken(reply) and test_db.read_rows() == before
-  } else {
-    expect reply.status() == status
-  }
-}
-
-test "a name is refused exactly when it's new to its owner, and another of its kind has it" (
-  requests: [(Naming, NameRow, Spelling); 16],
-) {
-  set_time_limit(5m)
-  with_twins(() => {
-    var papers = names_at("/papers"), machines = names_at("/machines")
-    for (naming, row, spelling) in requests {
-      name = spellings[row][spelling]
-      match naming {
-        :add_paper => {
-          is_taken = papers.any(other => spellings[row].has(other))
-          expect_unless_taken(is_taken, 201, () => post_paper(name))
-          if not is_taken { papers.push(name) }
-        }
-        :add_machine => {
-          is_taken = machines.any(other => spellings[row].has(other))
-          expect_unless_taken(
-            is_taken,
-            201,
-            () => admin().post("/machines", machine_json(name, 0, "0")),
-          )
-          if not is_taken { machines.push(name) }
-        }
-        :rename(machine) => {
-          at = machine % machines.size
-          path = "/machines/{admin().get("/machines").int_at("items.{at}.id")}"
-          is_taken = name != machines[at]
-            and machines.any(other => other != machines[at] and spellings[row].has(other))
-          expect_unless_taken(is_taken, 200, () => admin().put(path, machine_json(name, 0, "0")))
-          if not is_taken { machines[at] = name }
-        }
-      }
-
-      expect names_at("/papers") == papers and names_at("/machines") == machines
-    }
-  })
-}
-
-test "of machines that are added and renamed at once, only one gets a name" {
-  set_time_limit(5m)
-  with_twins(() => {
-    replies = simulate(only: [], () => tasks.map_index(4, at => match at {
-      0 => admin().put("/machines/1", machine_json("Folder", 0, "0"))
-      1 => admin().put("/machines/2", machine_json("folder", 0, "0"))
-      2 => admin().post("/machines", machine_json("FOLDER", 0, "0"))
-      else => admin().post("/machines", machine_json("Folder ", 0, "0"))
-    }))
-
-    expect replies.count(is_name_taken) == 3
-    expect names_at("/machines").count(name => name.trim().lower_ascii() == "folder") == 1
-  })
-}
-
-test "changing a twin's loss while it's renamed can't give it its old name back" {
-  set_time_limit(5m)
-  with_twins(() => {
-    names = each(["Folder", "press"], ["press", "Folder"])
-    _ = simulate(only: [], () => tasks.map_index(2, at => {
-      admin().put("/machines/2", machine_json(names[at], 0, "0"))
-    }))
-
-    expect names_at("/machines") == ["Press", "Folder"]
   })
 }
 
@@ -1701,39 +1417,4 @@ test "a job's safety is set while it's reported on and closed, and nothing is lo
     expect statuses[2] == 204 and after.is_closed
     expect_server_to_follow([after])
   })
-}
-
-// ## Roles
-
-fn set_up_staff(name: Str) -> Customer {
-  _ = (add_paper(name), add_machine(name, 100, "2"))
-  _ = estimate(1000, flyer)
-  (job, operator) = (start_job(1000, flyer), add_operator(name))
-  _ = start_job(500, flyer)
-  pallet = report(job, 1, 500, 100).int_at("entry_id")
-  paper = issue(job, "flyer", 10).int_at("entry_id")
-  _ = admin().put("/jobs/{job}/pallets/{pallet}", pallet_json(1, 400, 100))
-  _ = admin().put("/jobs/{job}/paper/{paper}", paper_json("flyer", 20))
-  _ = set_safety(job, 90)
-
-  Customer {
-    people: [admin(), operator],
-    refused: [
-      (
-        operator,
-        "POST PUT PATCH DELETE /* except /estimates /jobs/:id/pallets/* /jobs/:id/paper/*",
-      ),
-    ],
-  }
-}
-
-// This finds each route by itself, including any that are added later.
-test "an operator can only record entries, and a stranger can do nothing" {
-  set_time_limit(5m)
-  access_test.run(with_server, set_up_staff, [:shared("/*")])
-}
-
-test "no sequence of requests panics or gets a 500" (seed: request_search.Seed) {
-  set_time_limit(20m)
-  request_search.run(with_server, seed, set_up_staff)
 }
