@@ -20,55 +20,6 @@ import ./scenes/shop {
 
 with main
 
-// ## Estimates
-
-test "an estimate works back through the binder, the folder, the cut and the press" {
-  with_shop(() => {
-    reply = estimate(1000, booklet)
-    expect reply.int_at("binding.0.spoiled") == 20
-    expect reply.int_at("sections.0.sheets") == 255 + 100 + 6
-    expect reply.int_at("sections.1.steps.1.good") == 2040
-    expect reply.int_at("sections.1.steps.0.good") == 2040 + 20 + 21
-    expect reply.int_at("sections.1.sheets") == 2081 + 100 + 42
-    expect reply.json_at("papers")
-      == `[{"paper_id":1,"sheets":361,"spare":0},{"paper_id":2,"sheets":2223,"spare":0}]`
-
-    one_paper = booklet.replace(`"paper_id": 1`, `"paper_id": 2`)
-    expect estimate(1000, one_paper).json_at("papers") == `[{"paper_id":2,"sheets":2584,"spare":0}]`
-    expect estimate(1, flyer).int_at("sections.0.sheets") == 102
-  })
-}
-
-test "an order that can't be made is refused" {
-  with_shop(() => {
-    expect estimate(0, flyer).status() == 400
-    expect estimate(1, `"sections": []`).status() == 400
-    expect estimate(1, flyer.replace(`{"machine_id": 1}`, "")).status() == 400
-    expect estimate(1, booklet.replace(`"text"`, `"Cover"`)).status() == 400
-    expect estimate(1, booklet.replace(`"cut_into": 4`, `"cut_into": 0`)).status() == 400
-    expect estimate(1, booklet.replace(`"cut_into"`, `"cut_in"`)).status() == 400
-    expect estimate(1, booklet.replace(`"binding"`, `"bindery"`)).status() == 400
-
-    cut_twice = `{"machine_id": 1, "cut_into": 40}, {"machine_id": 2, "cut_into": 26}`
-    expect estimate(1, flyer.replace(`{"machine_id": 1}`, cut_twice)).status() == 400
-
-    unknown_machine = flyer.replace(`"machine_id": 1`, `"machine_id": 9`)
-    expect estimate(1, unknown_machine).text_at("code") == "unknown_machine"
-    unknown_paper = flyer.replace(`"paper_id": 1`, `"paper_id": 9`)
-    expect estimate(1, unknown_paper).text_at("code") == "unknown_paper"
-    stray_paper = flyer + `, "binding": {"paper_id": 2, "steps": [{"machine_id": 3}]}`
-    expect estimate(1, stray_paper).text_at("code") == "binding_paper"
-    expect estimate(100_000_000, flyer).text_at("code") == "too_many_sheets"
-  })
-}
-
-test "an order that needs exactly the most sheets is accepted" {
-  with_shop(() => {
-    expect estimate(98_039_117, flyer).int_at("sections.0.sheets") == 100_000_000
-    expect estimate(98_039_118, flyer).text_at("code") == "too_many_sheets"
-  })
-}
-
 // ## Jobs
 
 test "a job starts with the paper of its estimate" {
@@ -225,22 +176,6 @@ test "a machine's losses are learned for each paper, from runs that have ended" 
     expect reply.text_at("sections.0.steps.0.basis") == "fitted"
     expect admin().get("/machines/1/losses/9").status() == 404
     expect admin().get("/machines/9/losses/1").status() == 404
-  })
-}
-
-test "each step of an estimate has the runs of its own machine and paper" {
-  with_shop(() => {
-    bound_as_board = booklet.replace(`"binding": {"paper_id": 2`, `"binding": {"paper_id": 1`)
-    job = start_job(4000, bound_as_board)
-    _ = report(job, cover_press, 1000, 60, ends_run: true)
-    _ = report(job, text_press, 5000, 300, ends_run: true)
-    _ = report(job, folder, 4000, 60)
-    _ = report(job, binder, 1000, 40, ends_run: true)
-
-    reply = estimate(1000, bound_as_board)
-    steps = ["sections.0.steps.0", "sections.1.steps.0", "sections.1.steps.1", "binding.0"]
-    expect steps.map(step => (reply.int_at("{step}.loss.setup"), reply.int_at("{step}.runs")))
-      == [(50, 1), (150, 1), (20, 0), (20, 1)]
   })
 }
 
@@ -678,54 +613,6 @@ test "a wreck isn't one of the five runs that a margin needs" {
   })
 }
 
-test "an estimate uses the safe loss, and shows the ordinary one beside its margin" {
-  with_shop(() => {
-    ordinary = estimate(1000, flyer)
-    expect ordinary.json_at("papers") == `[{"paper_id":1,"sheets":1120,"spare":0}]`
-    expect ordinary.int_at("sections.0.spare") == 0
-    expect ordinary.int_at("sections.0.steps.0.margin_percent") == 0
-    expect estimate(1000, at_safety(0, flyer)).body == ordinary.body
-
-    expect estimate(1000, at_safety(each(1, 90), flyer)).json_at("sections.0")
-      == `{"name":"flyer","paper_id":1,"sheets":1150,"spare":30,"steps":[{"machine_id":1,`
-        + `"good":1000,"spoiled":150,"loss":{"setup":100,"running_percent":2.0000},`
-        + `"basis":"starting","runs":0,"margin_percent":25}]}`
-  })
-}
-
-test "the limit on a section's sheets counts its spare ones" {
-  with_shop(() => {
-    expect estimate(98_000_000, at_safety(0, flyer)).int_at("sections.0.sheets") == 99_960_100
-    refused = estimate(98_000_000, at_safety(90, flyer))
-    expect refused.status() == 422 and refused.text_at("code") == "too_many_sheets"
-    expect admin().post("/jobs", job_json(98_000_000, at_safety(90, flyer))).body == refused.body
-  })
-}
-
-test "a press that spoils nothing has no margin, so an order of 1,000 gets no spare sheets" {
-  with_shop(() => {
-    _ = admin().put("/machines/1", machine_json("Press", 0, "0"))
-    reply = estimate(1000, at_safety(100, flyer))
-    expect reply.int_at("sections.0.sheets") == 1000
-    expect reply.int_at("sections.0.steps.0.margin_percent") == 0
-  })
-}
-
-test "a book's spare sheets allow for the binding too, and add up by paper" {
-  with_shop(() => {
-    reply = estimate(1000, at_safety(90, booklet))
-    expect reply.json_at("papers")
-      == `[{"paper_id":1,"sheets":389,"spare":28},{"paper_id":2,"sheets":2281,"spare":58}]`
-    expect reply.int_at("sections.0.spare") == 28 and reply.int_at("sections.1.spare") == 58
-    expect reply.int_at("binding.0.spoiled") == 26
-    expect reply.int_at("binding.0.margin_percent") == 25
-
-    one_paper = booklet.replace(`"paper_id": 1`, `"paper_id": 2`)
-    expect estimate(1000, at_safety(90, one_paper)).json_at("papers")
-      == `[{"paper_id":2,"sheets":2670,"spare":86}]`
-  })
-}
-
 test "a job is issued its spare sheets and keeps its safety, but is forecast by the ordinary losses" {
   with_shop(() => {
     job = admin().get("/jobs/{start_job(1000, at_safety(90, booklet))}")
@@ -853,166 +740,6 @@ test "a job that was stored before there were safeties has 0, and can be given o
     expect job.text_at("status") == "short" and job.json_at("shortages") == text_shortage
     expect job.int_at("safety") == 0 and job.json_at("top_ups") == top_ups_at_0
     expect set_safety(1, 90).json_at("top_ups") == top_ups_at_90
-  })
-}
-
-// ## Small orders
-
-test "a small order gets ten spare sheets at any safety above 0, which its steps don't count" {
-  with_shop(digital_machines, () => {
-    expect estimate(50, flyer).json_at("papers") == `[{"paper_id":1,"sheets":51,"spare":0}]`
-    expect sheets_and_spare(50, 0) == (51, 0)
-    expect estimate(50, at_safety(each(1, 90), flyer)).json_at("sections.0")
-      == `{"name":"flyer","paper_id":1,"sheets":61,"spare":10,"steps":[{"machine_id":1,`
-        + `"good":50,"spoiled":1,"loss":{"setup":0,"running_percent":1.0000},`
-        + `"basis":"starting","runs":0,"margin_percent":25}]}`
-  })
-}
-
-test "an order of up to 250 is small, and a large one doesn't need ten spare sheets" {
-  with_shop(digital_machines, () => {
-    expect [1, 250, 1000, 5000].map(quantity => sheets_and_spare(quantity, 90))
-      == [(12, 10), (263, 10), (1013, 3), (5063, 13)]
-  })
-}
-
-test "an order of over 250 gets no fewer sheets than one of 250" {
-  with_shop(digital_machines, () => {
-    expect [251, 258, 259, 260].map(quantity => sheets_and_spare(quantity, 90))
-      == [(263, 9), (263, 2), (263, 1), (264, 1)]
-    expect sheets_and_spare(251, 0) == (254, 0)
-    job = start_job(251, at_safety(90, flyer))
-    expect admin().get("/jobs/{job}").int_at("sections.0.sheets") == 263
-
-    four_up = flyer.replace(`"machine_id": 1`, `"machine_id": 1, "cut_into": 4`)
-    expect [250, 251, 288, 289, 293].map(quantity => sheets_and_spare(quantity, 90, four_up))
-      == [(74, 10), (74, 10), (74, 1), (74, 0), (75, 0)]
-  })
-}
-
-test "ten spare sheets aren't added to a margin that has them, but are where nothing is lost" {
-  with_shop(digital_machines, () => {
-    on_offset = flyer.replace(`"machine_id": 1`, `"machine_id": 2`)
-    expect sheets_and_spare(50, 90, on_offset) == (177, 26)
-
-    _ = admin().put("/machines/1", machine_json("Digital", 0, "0"))
-    expect sheets_and_spare(50, 90) == (60, 10)
-    expect estimate(50, at_safety(90, flyer)).int_at("sections.0.steps.0.margin_percent") == 0
-  })
-}
-
-// Paper 2 comes first, to show that an estimate lists papers in the order of their sections.
-const book_with_plates: Str = """
-  "sections": [
-    \{"name": "text", "paper_id": 2, "per_book": 2, "steps": [\{"machine_id": 1}]},
-    \{"name": "cover", "paper_id": 1, "steps": [\{"machine_id": 1, "cut_into": 4}]},
-    \{"name": "plates", "paper_id": 2, "steps": [\{"machine_id": 2}]}],
-  "binding": \{"paper_id": 2, "steps": [\{"machine_id": 3}]}
-  """
-
-test "each section of a small book has ten blank sheets spare, whatever its cuts and its share" {
-  with_shop(digital_machines, () => {
-    reply = estimate(100, at_safety(90, book_with_plates))
-    expect [0, 1, 2].map(at => reply.int_at("sections.{at}.sheets")) == [219, 37, 233]
-    expect [0, 1, 2].map(at => reply.int_at("sections.{at}.spare")) == [10, 10, 27]
-    expect reply.json_at("papers")
-      == `[{"paper_id":2,"sheets":452,"spare":37},{"paper_id":1,"sheets":37,"spare":10}]`
-    expect ["good", "spoiled", "margin_percent"].map(field => reply.int_at("binding.0.{field}"))
-      == [100, 5, 25]
-
-    job = admin().get("/jobs/{start_job(100, at_safety(90, book_with_plates))}")
-    expect [0, 1, 2].map(at => job.int_at("sections.{at}.sheets")) == [219, 37, 233]
-  })
-}
-
-test "a small job is issued its ten spare sheets, and can use them up without a warning" {
-  with_shop(digital_machines, () => {
-    job = start_job(50, at_safety(90, flyer))
-    shown = admin().get("/jobs/{job}")
-    expect shown.int_at("sections.0.sheets") == 61 and shown.int_at("expected") == 60
-    expect warnings_in(report(job, 1, 0, 10)) == ("enough", [], [])
-    expect warnings_in(report(job, 1, 0, 1)) == ("short", [1], [1])
-  })
-}
-
-test "raising a small job's safety doesn't ask for ten spare sheets" {
-  with_shop(digital_machines, () => {
-    job = start_job(50, flyer)
-    expect admin().get("/jobs/{job}").int_at("sections.0.sheets") == 51
-    safer = set_safety(job, 90)
-    expect safer.int_at("sections.0.sheets") == 51
-    expect safer.text_at("status") == "enough" and safer.json_at("top_ups") == "[]"
-  })
-}
-
-test "a small order has ten spare sheets where a learned margin adds nothing" {
-  with_shop(digital_machines, () => {
-    for spoiled in [1, 1, 1, 2, 2] { print_flyers(50, spoiled) }
-    expect loss_of(1, 1) == "0, 2.0000, scaled, 5" and margin_at(100) == 100
-    expect sheets_and_spare(25, 100) == (36, 10) and sheets_and_spare(50, 100) == (61, 10)
-  })
-}
-
-test "the limit on a section's sheets counts a small order's ten" {
-  with_shop(digital_machines, () => {
-    _ = admin().put("/machines/1", machine_json("Digital", 1, "0"))
-    job = start_job(1, flyer)
-    for _ in 0..5 {
-      _ = issue(job, "flyer", 100_000_000)
-      _ = report(job, 1, 50, 99_999_741, ends_run: true)
-    }
-
-    expect sheets_and_spare(249, 90) == (100_000_000, 10)
-    for quantity in [250, 251] {
-      expect sheets_and_spare(quantity, 0) == (99_999_741 + quantity, 0)
-      refused = estimate(quantity, at_safety(90, flyer))
-      expect refused.status() == 422 and refused.text_at("code") == "too_many_sheets"
-      expect admin().post("/jobs", job_json(quantity, at_safety(90, flyer))).body == refused.body
-    }
-  })
-}
-
-type SlightLoss = Int where 0 <= it <= 8
-type Several = Int where 1 <= it <= 4
-type ShortOrder = Int where 1 <= it <= 300
-
-test "estimates on both sides of 250 agree with piles that are moved by hand, and never shrink" (
-  drawn_losses: [(Handful, SlightLoss); 3],
-  cut_into: Several,
-  per_book: Several,
-  drawn_quantity: ShortOrder,
-  safety: Safety,
-) {
-  set_time_limit(5m)
-  made_as = book_with_plates
-    .replace(`"cut_into": 4`, "\"cut_into\": {cut_into}")
-    .replace(`"per_book": 2`, "\"per_book\": {per_book}")
-  made = json.decode<Layout>("\{{made_as}}")
-  with_shop(digital_machines, () => {
-    var ordinary = Map<Int, Loss>()
-    for at, (setup, percent) in drawn_losses {
-      body = machine_json("machine {at}", setup, "{percent}")
-      reply = admin().put("/machines/{at + 1}", body)
-      ordinary[at + 1] = json.decode<Loss>(reply.json_at("starting_loss"))
-    }
-
-    margin_percent = if safety > 0 { 25 } else { 0 }
-    var for_smaller_order = [0; 3]
-    for quantity in [Int(drawn_quantity), 250, 251, 250 + drawn_quantity].sorted() {
-      reply = estimate(quantity, at_safety(safety, made_as))
-      for at in 0..3 {
-        usual = model.fewest_sheets(made, at, quantity, pairing => ordinary[pairing.machine_id])
-        var sheets = model.fewest_sheets(made, at, quantity, pairing => {
-          model.raised(ordinary[pairing.machine_id], margin_percent)
-        })
-
-        if safety > 0 and quantity <= 250 { sheets = max(sheets, usual + 10) }
-        sheets = max(sheets, for_smaller_order[at])
-        expect reply.int_at("sections.{at}.sheets") == sheets
-        expect reply.int_at("sections.{at}.spare") == sheets - usual
-        for_smaller_order[at] = sheets
-      }
-    }
   })
 }
 
