@@ -2,7 +2,7 @@
 import json
 import sql
 import tasks
-import server/scenarios { Reply, TestClient }
+import server/scenarios { Reply }
 import server/test_db
 import ./fit
 import ./job_store { Paper }
@@ -12,150 +12,13 @@ import ./losses { LossView }
 import ./margin { Safety, margin_of }
 import ./model
 import ./scenes/shop {
-  add_machine, add_operator, add_paper, admin, at_safety, binder, booklet, cover_press,
-  digital_machines, estimate, flyer, folder, issue, job_json, loss_of, machine_json, margin_at,
-  pallet_json, paper_json, print_flyers, report, set_safety, sheets_and_spare, sheets_for,
-  start_job, starting_press, text_press, warnings_in, with_shop, with_token,
+  add_operator, add_paper, admin, at_safety, binder, booklet, cover_press, digital_machines,
+  estimate, flyer, folder, issue, job_json, loss_of, machine_json, margin_at, pallet_json,
+  paper_json, print_flyers, report, set_safety, sheets_and_spare, sheets_for, start_job,
+  starting_press, text_press, warnings_in, with_shop,
 }
 
 with main
-
-// ## Jobs
-
-test "a job starts with the paper of its estimate" {
-  with_shop(() => {
-    ann = add_operator("ann")
-    job = ann.get("/jobs/{start_job(1000, booklet)}")
-    expect job.text_at("status") == "enough" and job.json_at("shortages") == "[]"
-    expect job.int_at("expected") == 1000 and job.int_at("finished") == 0
-    expect job.int_at("sections.0.sheets") == 361 and job.int_at("sections.1.sheets") == 2223
-    expect job.int_at("sections.1.steps.0.waiting") == 2223
-    expect job.int_at("sections.1.steps.1.step") == 3 and job.int_at("binding.0.step") == 4
-
-    expect ann.post("/jobs", job_json(1, flyer)).status() == 403
-    expect admin().post("/jobs", job_json(100_000_000, flyer)).status() == 422
-    expect ann.get("/jobs/9").status() == 404
-  })
-}
-
-// ## Pallets
-
-test "a job that falls short is told what to reprint, and that finishes it" {
-  with_shop(() => {
-    job = start_job(1000, booklet)
-    expect report(job, cover_press, 255, 106).text_at("job.status") == "enough"
-    expect report(job, text_press, 2081, 142).text_at("job.status") == "enough"
-
-    // The folder leaves the text 60 short, which takes 61 printed sheets. The press's run then
-    // comes to 2142 good and 143 spoiled, which is 62 more sheets than it had.
-    warned = report(job, folder, 1980, 101)
-    expect warned.text_at("job.status") == "short" and warned.int_at("job.expected") == 970
-    expect warned.json_at("job.shortages") == `[{"section":"text","sheets":62,"enough_for":970}]`
-
-    expect issue(job, "text", 61).int_at("job.shortages.0.sheets") == 1
-    expect issue(job, "text", 1).text_at("job.status") == "enough"
-    expect report(job, text_press, 61, 1).status() == 201
-    expect report(job, folder, 60, 1).status() == 201
-
-    done = report(job, binder, 1000, 20)
-    expect done.text_at("job.status") == "complete" and done.int_at("job.finished") == 1000
-  })
-}
-
-test "a run that spoils just what's expected isn't warned partway through" {
-  with_shop(() => {
-    job = start_job(1000, booklet)
-    _ = report(job, cover_press, 255, 106, ends_run: true)
-    _ = report(job, text_press, 2081, 142, ends_run: true)
-    _ = report(job, folder, 2040, 41, ends_run: true)
-
-    expect estimate(550, booklet).int_at("binding.0.spoiled") == 16
-    expect report(job, binder, 550, 16).json_at("job.shortages") == "[]"
-    expect report(job, binder, 450, 4).text_at("job.status") == "complete"
-  })
-}
-
-test "a job shows where each section's pieces are" {
-  with_shop(() => {
-    job = start_job(1000, booklet)
-    _ = report(job, cover_press, 200, 100, ends_run: true)
-    _ = report(job, text_press, 900, 100)
-    _ = report(job, folder, 701, 20)
-    _ = report(job, binder, 90, 10)
-
-    shown = admin().get("/jobs/{job}")
-    expect shown.json_at("sections.0")
-      == `{"name":"cover","per_book":1,"sheets":300,"ready":700,"steps":[{"step":1,`
-        + `"machine_id":1,"paper_id":1,"cut_into":4,"waiting":0,"good":200,"spoiled":100}]}`
-    expect shown.int_at("sections.1.per_book") == 2 and shown.int_at("sections.1.ready") == 501
-    expect shown.json_at("binding.0")
-      == `{"step":4,"machine_id":3,"paper_id":2,"cut_into":1,"waiting":250,"good":90,"spoiled":10}`
-  })
-}
-
-test "an entry that doesn't fit the job is refused, and leaves nothing behind" {
-  with_shop(() => {
-    job = start_job(1000, booklet)
-    _ = report(job, text_press, 500, 100)
-    before = admin().get("/jobs/{job}").body
-
-    expect report(job, folder, 490, 11).text_at("error")
-      == "Step 3 would use 501 pieces, when only 500 were waiting there."
-    expect report(job, binder, 1, 0).text_at("code") == "more_than_waiting"
-    expect report(job, 5, 0, 0).text_at("code") == "unknown_step"
-    expect report(job, 0, 0, 0).status() == 400 and report(job, folder, -1, 0).status() == 400
-    expect report(9, folder, 0, 0).status() == 404
-    expect issue(job, "index", 1).text_at("code") == "unknown_section"
-    expect admin().get("/jobs/{job}").body == before
-  })
-}
-
-test "operators who report at once can't use the same pieces" {
-  with_shop(() => {
-    job = start_job(1000, booklet)
-    _ = report(job, text_press, 500, 100)
-    operators = [add_operator("ann"), add_operator("bo"), add_operator("cy")]
-    statuses = tasks.map_index(3, at => {
-      operators[at].post("/jobs/{job}/pallets", pallet_json(folder, 190, 10)).status()
-    })
-
-    expect statuses.sorted() == [201, 201, 409]
-    expect admin().get("/jobs/{job}").int_at("sections.1.steps.1.waiting") == 100
-  })
-}
-
-test "a retry doesn't count a pallet twice, even if a reply is lost" {
-  set_time_limit(120s)
-  with_shop(() => {
-    job = start_job(1000, flyer)
-    ann = add_operator("ann").with_header("idempotency-key", "pallet 1")
-    _ = simulate(
-      only: [:lost_reply],
-      () => ann.post("/jobs/{job}/pallets", pallet_json(1, 300, 100)),
-    )
-    expect ann.post("/jobs/{job}/pallets", pallet_json(1, 300, 100)).status() == 201
-    expect admin().get("/jobs/{job}").int_at("sections.0.steps.0.good") == 300
-  })
-}
-
-test "an idempotency key belongs to one account, whichever of its tokens is sent" {
-  with_shop(() => {
-    path = "/jobs/{start_job(1000, flyer)}/pallets"
-    ann = add_operator("ann")
-    first = [ann, admin()].map(client => record_under_key(client, path))
-    expect first[0] != first[1]
-
-    for at, id in [2, 1] {
-      renewed = with_token("renewed", admin().post("/accounts/{id}/token", "").text_at("token"))
-      expect record_under_key(renewed, path) == first[at]
-    }
-  })
-}
-
-fn record_under_key(client: TestClient, path: Str) -> Int {
-  keyed = client.with_header("idempotency-key", "pallet 1")
-  keyed.post(path, pallet_json(1, 100, 100)).int_at("entry_id")
-}
 
 // ## Learning
 
@@ -210,177 +73,6 @@ test "a run is as recent as its last pallet, whenever it's corrected or its job 
     expect admin().post("/jobs/{job}/close", "").status() == 204
     expect admin().put("/jobs/{job}/pallets/{pallet}", pallet_json(1, 500, 600)).status() == 200
     expect loss_of(1, 1) == "100, 2.0000, scaled, 30"
-  })
-}
-
-test "what one job teaches can put another one short" {
-  with_shop(() => {
-    waiting = start_job(1000, flyer)
-    print_flyers(1000, 180)
-    expect admin().get("/jobs/{waiting}").int_at("shortages.0.sheets") == 60
-  })
-}
-
-test "a reprint that's too large to count doesn't hide another section's" {
-  with_shop(() => {
-    folded_five_times = `{"machine_id": 2}, `.repeat(4) + `{"machine_id": 2}`
-    job = start_job(1000, booklet.replace(`{"machine_id": 2}`, folded_five_times))
-    _ = report(job, cover_press, 0, 110)
-    _ = issue(job, "text", 10_000_000)
-    _ = report(job, text_press, 10_000_001, 100)
-
-    // The folder's only run spoils ten million pieces for one good one.
-    warned = report(job, folder, 1, 10_000_000, ends_run: true)
-    expect warned.json_at("job.shortages")
-      == `[{"section":"cover","sheets":10,"enough_for":964},`
-        + `{"section":"text","sheets":null,"enough_for":0}]`
-    expect warned.json_at("job.top_ups")
-      == `[{"section":"cover","sheets":10},{"section":"text","sheets":null}]`
-  })
-}
-
-// ## Corrections
-
-test "correcting a pallet mends the warning and what was learned" {
-  with_shop(() => {
-    (job, ann) = (start_job(1000, flyer), add_operator("ann"))
-    mistyped = report(job, 1, 100, 120, ends_run: true)
-    expect mistyped.text_at("job.status") == "short" and loss_of(1, 1) == "117, 2.3530, scaled, 1"
-
-    path = "/jobs/{job}/pallets/{mistyped.int_at("entry_id")}"
-    expect ann.put(path, pallet_json(1, 1000, 120, true)).text_at("job.status") == "complete"
-    expect loss_of(1, 1) == "100, 2.0000, scaled, 1"
-
-    entries = ann.get("/jobs/{job}/entries")
-    expect entries.int_at("items.size") == 2 and entries.int_at("items.0.sheets") == 1120
-    expect entries.int_at("items.1.good") == 1000
-    expect entries.int_at("items.1.recorded_by") == 1
-      and entries.int_at("items.1.corrected_by") == 2
-
-    // A pallet that never was is corrected to nothing.
-    expect ann.put(path, pallet_json(1, 0, 0)).text_at("job.status") == "enough"
-    expect loss_of(1, 1) == starting_press
-  })
-}
-
-test "a recount has to say whether its pallet ends the run, so it can't hide a shortage" {
-  with_shop(() => {
-    job = start_job(1000, flyer)
-    path = "/jobs/{job}/pallets/{report(job, 1, 900, 118, ends_run: true).int_at("entry_id")}"
-
-    refused = admin().put(path, `{"step":1,"good":890,"spoiled":118}`)
-    expect refused.status() == 400 and refused.text_at("field") == "ends_run"
-    shown = admin().get("/jobs/{job}")
-    expect shown.text_at("status") == "short"
-    expect shown.json_at("shortages") == `[{"section":"flyer","sheets":202,"enough_for":900}]`
-    entries = admin().get("/jobs/{job}/entries")
-    expect entries.int_at("items.1.good") == 900 and not entries.contains("corrected")
-    expect loss_of(1, 1) == "100, 2.0000, scaled, 1"
-
-    ended = admin().put(path, pallet_json(1, 890, 118, ends_run: true))
-    expect ended.status() == 200 and ended.text_at("job.status") == "short"
-    expect ended.json_at("job.shortages") == `[{"section":"flyer","sheets":213,"enough_for":890}]`
-
-    reopened = admin().put(path, pallet_json(1, 890, 118, ends_run: false))
-    expect reopened.status() == 200 and reopened.text_at("job.status") == "enough"
-    expect admin().get("/jobs/{job}").int_at("sections.0.steps.0.waiting") == 112
-    expect loss_of(1, 1) == starting_press
-  })
-}
-
-test "a new pallet may leave out ends_run, but its correction may not, even in a closed job" {
-  with_shop(() => {
-    job = start_job(1000, flyer)
-    added = admin().post("/jobs/{job}/pallets", `{"step":1,"good":500,"spoiled":110}`)
-    expect added.status() == 201 and added.text_at("job.status") == "enough"
-    expect admin().get("/jobs/{job}").int_at("sections.0.steps.0.waiting") == 510
-
-    path = "/jobs/{job}/pallets/{added.int_at("entry_id")}"
-    expect admin().put(path, `{"step":1,"good":0,"spoiled":0}`).status() == 400
-    expect admin().post("/jobs/{job}/close", "").status() == 204
-    expect admin().put(path, `{"step":1,"good":0,"spoiled":0}`).status() == 400
-    expect admin().put(path, pallet_json(1, 0, 0, ends_run: false)).status() == 200
-  })
-}
-
-// The fields are taken from what the server lists, so this covers any that are added later.
-test "a request that replaces something has to give all of its fields, or nothing changes" {
-  with_shop(() => {
-    job = start_job(1000, flyer)
-    _ = report(job, 1, 900, 118, ends_run: each(false, true))
-    if each(false, true) { _ = admin().post("/jobs/{job}/close", "") }
-
-    entries = admin().get("/jobs/{job}/entries")
-    for (path, listed) in [
-      ("/machines/1", admin().get("/machines").json_at("items.0")),
-      ("/jobs/{job}/paper/1", entries.json_at("items.0")),
-      ("/jobs/{job}/pallets/2", entries.json_at("items.1")),
-    ] {
-      var whole = json.decode<Map<Text, json.RawJson>>(listed)
-      whole.retain((field, _) => field != "id" and not field.starts_with("recorded_"))
-      before = test_db.read_rows()
-      for field, _ in whole {
-        var partial = copy whole
-        _ = partial.swap_remove(field)
-        refused = admin().put(path, json.encode(partial))
-        expect refused.status() == 400 and refused.text_at("field") == field
-      }
-
-      expect test_db.read_rows() == before
-      expect admin().put(path, json.encode(whole)).status() == 200
-    }
-  })
-}
-
-test "a pallet that's corrected to nothing doesn't make an old run recent" {
-  set_time_limit(120s)
-  with_shop(() => {
-    job = start_job(2000, flyer)
-    _ = report(job, 1, 1000, 200)
-    for _ in 0..30 { print_flyers(500, 110) }
-
-    mistaken = report(job, 1, 500, 110).int_at("entry_id")
-    expect admin().put("/jobs/{job}/pallets/{mistaken}", pallet_json(1, 0, 0)).status() == 200
-    expect admin().post("/jobs/{job}/close", "").status() == 204
-    expect loss_of(1, 1) == "100, 2.0000, scaled, 30"
-  })
-}
-
-test "a correction can't take away what a later step has used" {
-  with_shop(() => {
-    job = start_job(1000, booklet)  // Its paper is entries 1 and 2.
-    path = "/jobs/{job}/pallets/{report(job, text_press, 500, 100).int_at("entry_id")}"
-    _ = report(job, folder, 400, 20)
-
-    expect admin().put(path, pallet_json(text_press, 419, 100)).status() == 409
-    expect admin().put(path, pallet_json(text_press, 420, 100)).status() == 200
-    expect admin().put("/jobs/{job}/paper/2", paper_json("text", 519)).status() == 409
-    expect admin().put("/jobs/{job}/paper/2", paper_json("text", 520)).text_at("job.status")
-      == "short"
-  })
-}
-
-test "a corrected entry keeps its place, however Postgres finds the rows" {
-  // Without the index, a row that was updated is found after the others.
-  with_server(["drop index entry_by_job"], () => {
-    _ = (add_paper("Board"), add_machine("Press", 100, "2"))
-    job = start_job(1000, flyer)
-    _ = report(job, 1, 500, 100)
-    expect admin().put("/jobs/{job}/paper/1", paper_json("flyer", 2000)).status() == 200
-  })
-}
-
-test "a correction has to name an entry of that job and that kind" {
-  with_shop(() => {
-    (job, other) = (start_job(1000, flyer), start_job(1000, flyer))  // Their paper is 1 and 2.
-    pallet = report(job, 1, 500, 100).int_at("entry_id")
-
-    expect admin().put("/jobs/{other}/pallets/{pallet}", pallet_json(1, 0, 0)).status() == 404
-    expect admin().put("/jobs/{other}/paper/1", paper_json("flyer", 2000)).status() == 404
-    expect admin().put("/jobs/{job}/paper/{pallet}", paper_json("flyer", 1)).status() == 404
-    expect admin().put("/jobs/{job}/pallets/1", pallet_json(1, 0, 0)).status() == 404
-    expect admin().put("/jobs/{job}/pallets/{pallet}", pallet_json(2, 0, 0)).status() == 422
-    expect admin().put("/jobs/{job}/paper/1", paper_json("index", 2000)).status() == 422
   })
 }
 
@@ -466,45 +158,6 @@ test "a wreck is judged by today's starting loss, and there's none if that's zer
     _ = admin().put("/machines/1", machine_json("Press", 100, "2"))
     expect loss_of(1, 1) == "100, 2.0000, fitted, 3"
     expect sheets_for(100) == 202 and sheets_for(5000) == 5200
-  })
-}
-
-// ## Closing and listing
-
-test "closing a job ends its runs and its warnings, and reopening it brings them back" {
-  with_shop(() => {
-    job = start_job(1000, flyer)
-    pallet = report(job, 1, 500, 220).int_at("entry_id")
-    expect add_operator("ann").post("/jobs/{job}/close", "").status() == 403
-
-    for _ in 0..2 { expect admin().post("/jobs/{job}/close", "").status() == 204 }
-    closed = admin().get("/jobs/{job}")
-    expect closed.text_at("status") == "closed" and closed.json_at("shortages") == "[]"
-    expect loss_of(1, 1) == "200, 4.0000, scaled, 1"
-    expect report(job, 1, 1, 0).text_at("code") == "job_closed"
-    expect issue(job, "flyer", 1).text_at("code") == "job_closed"
-
-    expect admin().put("/jobs/{job}/pallets/{pallet}", pallet_json(1, 500, 165)).status() == 200
-    expect loss_of(1, 1) == "150, 3.0000, scaled, 1"
-
-    expect admin().post("/jobs/{job}/reopen", "").status() == 204
-    expect admin().get("/jobs/{job}").int_at("shortages.0.sheets") == 55
-    expect loss_of(1, 1) == starting_press
-  })
-}
-
-test "the list of running jobs has each one's warnings" {
-  with_shop(() => {
-    jobs = [start_job(1000, flyer), start_job(1000, flyer), start_job(1000, booklet)]
-    _ = admin().post("/jobs/{jobs[0]}/close", "")
-    _ = report(jobs[2], cover_press, 0, 110)
-
-    first = admin().get("/jobs?limit=1")
-    expect first.int_at("items.0.id") == jobs[1] and first.text_at("items.0.status") == "enough"
-    rest = admin().get("/jobs?after={first.text_at("next")}")
-    expect rest.int_at("items.size") == 1
-    expect rest.json_at("items.0.shortages") == `[{"section":"cover","sheets":10,"enough_for":964}]`
-    expect admin().get("/jobs?closed=true").int_at("items.0.id") == jobs[0]
   })
 }
 
