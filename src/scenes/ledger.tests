@@ -1,22 +1,24 @@
-// These tests run the real server beside an empty database, on a simulated network and clock.
+// Compares the server with a model. A Ledger keeps the entries that a job should have, and
+// src/model.tests works out by hand what they come to.
 import json
 import tasks
 import server/test_db
-import ./fit
-import ./job_store { Paper }
-import ./layout { Layout, Pairing }
-import ./loss { Loss }
-import ./losses { LossView }
-import ./margin { Safety, margin_of }
-import ./model
-import ./scenes/shop {
-  add_operator, add_paper, admin, binder, booklet, cover_press, folder, pallet_json, paper_json,
-  report, set_safety, start_job, text_press, with_shop,
+import ../fit
+import ../job_store { Paper }
+import ../layout { Layout, Pairing }
+import ../loss { Loss }
+import ../losses { LossView }
+import ../main
+import ../margin { Safety, margin_of }
+import ../model
+import ./shop {
+  add_operator, admin, binder, booklet, cover_press, folder, pallet_json, paper_json, report,
+  set_safety, start_job, text_press, with_shop,
 }
 
 with main
 
-// ## The server against a model
+// ## The ledger
 
 // An entry as the server lists it.
 data Listed is json.Json {
@@ -78,6 +80,8 @@ fn Ledger.piles(self) -> model.Job? {
   if @is_closed { piles.close() }
   piles
 }
+
+// ## Checking the server against it
 
 const starting_losses = [
   Loss { setup: 100, running_percent: 2 },
@@ -178,6 +182,8 @@ fn Ledger.is_enough_with(
       pairing => model.raised(learned[pairing].loss, margin_of(learned[pairing], @safety))
     ) >= 100
 }
+
+// ## Drawn actions
 
 type Either = Int where 0 <= it <= 1
 type BookletStep = Int where 1 <= it <= 4
@@ -287,6 +293,8 @@ test "the stored runs follow the entries through corrections, closing and reopen
     for ledger in ledgers { expect read_ledger(ledger.id) == ledger }
   })
 }
+
+// ## Callers who act at once
 
 test "the stored runs follow the entries when a job is reported on, corrected and closed at once" {
   set_time_limit(10m)
