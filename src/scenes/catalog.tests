@@ -44,6 +44,18 @@ test "estimators add machines, and change their starting losses" {
   })
 }
 
+test "a list comes in pages, and the last has no next" {
+  with_shop(() => {
+    first = admin().get("/machines?limit=2")
+    expect first.int_at("items.size") == 2
+    expect first.int_at("items.0.id") == 1 and first.int_at("items.1.id") == 2
+
+    rest = admin().get("/machines?limit=2&after={first.text_at("next")}")
+    expect rest.int_at("items.size") == 1 and rest.int_at("items.0.id") == 3
+    expect not rest.body.contains("next")
+  })
+}
+
 // ## Names
 
 fn is_name_taken(reply: Reply) -> Bool {
@@ -53,6 +65,13 @@ fn is_name_taken(reply: Reply) -> Bool {
 fn names_at(path: Str) -> List<Text> {
   listed = admin().get(path)
   List.filled_by(listed.int_at("items.size"), at => listed.text_at("items.{at}.name"))
+}
+
+test "a name can have 100 characters, however many bytes they take" {
+  with_shop(() => {
+    expect post_paper("\u{e9}".repeat(100)).status() == 201
+    expect post_paper("\u{e9}".repeat(101)).status() == 400
+  })
 }
 
 test "a paper can't be added again in another case, spacing or encoding" {

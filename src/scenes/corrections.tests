@@ -3,7 +3,7 @@ import json
 import server/test_db
 import ../main { with_server }
 import ./shop {
-  add_machine, add_operator, add_paper, admin, booklet, flyer, folder, loss_of, pallet_json,
+  add_machine, add_operator, add_paper, admin, booklet, flyer, folder, issue, loss_of, pallet_json,
   paper_json, print_flyers, report, start_job, starting_press, text_press, with_shop,
 }
 
@@ -139,6 +139,21 @@ test "a correction can't take away what a later step has used" {
     expect admin().put("/jobs/{job}/paper/2", paper_json("text", 519)).status() == 409
     expect admin().put("/jobs/{job}/paper/2", paper_json("text", 520)).text_at("job.status")
       == "short"
+  })
+}
+
+test "a correction can't use paper that came later, and paper goes to a section's exact name" {
+  with_shop(() => {
+    job = start_job(1000, flyer.replace(`"flyer"`, `"text"`))
+    path = "/jobs/{job}/pallets/{report(job, 1, 900, 118).int_at("entry_id")}"
+    expect issue(job, "text", 100).status() == 201
+
+    refused = admin().put(path, pallet_json(1, 1003, 118))
+    expect refused.status() == 409 and refused.text_at("code") == "more_than_waiting"
+    expect admin().put(path, pallet_json(1, 1002, 118)).text_at("job.status") == "complete"
+
+    misspelled = issue(job, "Text", 1)
+    expect misspelled.status() == 422 and misspelled.text_at("code") == "unknown_section"
   })
 }
 

@@ -3,8 +3,8 @@ import tasks
 import server/scenarios { TestClient }
 import ../main
 import ./shop {
-  add_operator, admin, binder, booklet, flyer, folder, issue, pallet_json, report, start_job,
-  text_press, with_shop, with_token,
+  add_operator, admin, binder, booklet, flyer, folder, issue, job_json, pallet_json, report,
+  start_job, text_press, with_shop, with_token,
 }
 
 with main
@@ -53,6 +53,26 @@ test "a retry doesn't count a pallet twice, even if a reply is lost" {
     )
     expect ann.post("/jobs/{job}/pallets", pallet_json(1, 300, 100)).status() == 201
     expect admin().get("/jobs/{job}").int_at("sections.0.steps.0.good") == 300
+  })
+}
+
+test "a retry gets its first reply, even once its job is closed" {
+  with_shop(() => {
+    starter = admin().with_header("idempotency-key", "job 1")
+    started = starter.post("/jobs", job_json(1000, flyer))
+    restarted = starter.post("/jobs", job_json(1000, flyer))
+    expect started.status() == 201 and restarted.status() == 201 and restarted.body == started.body
+    expect admin().get("/jobs").int_at("items.size") == 1
+
+    recorder = admin().with_header("idempotency-key", "pallet 1")
+    recorded = recorder.post("/jobs/1/pallets", pallet_json(1, 900, 118))
+    expect admin().post("/jobs/1/close", "").status() == 204
+    retried = recorder.post("/jobs/1/pallets", pallet_json(1, 900, 118))
+    expect recorded.status() == 201 and retried.status() == 201 and retried.body == recorded.body
+
+    refused = report(1, 1, 900, 118)
+    expect refused.status() == 409 and refused.text_at("code") == "job_closed"
+    expect admin().get("/jobs/1/entries").int_at("items.size") == 2
   })
 }
 

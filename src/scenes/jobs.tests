@@ -2,7 +2,8 @@
 import ../main
 import ./shop {
   add_operator, admin, binder, booklet, cover_press, estimate, flyer, folder, issue, job_json,
-  loss_of, pallet_json, print_flyers, report, start_job, starting_press, text_press, with_shop,
+  loss_of, pallet_json, print_flyers, report, sheets_in, start_job, starting_press, text_press,
+  with_shop,
 }
 
 with main
@@ -38,6 +39,44 @@ test "a job shows where each section's pieces are" {
     expect shown.int_at("sections.1.per_book") == 2 and shown.int_at("sections.1.ready") == 501
     expect shown.json_at("binding.0")
       == `{"step":4,"machine_id":3,"paper_id":2,"cut_into":1,"waiting":250,"good":90,"spoiled":10}`
+  })
+}
+
+test "both sides of a sheet are printed on one press, in a run each" {
+  with_shop(() => {
+    both_sides = flyer.replace(`{"machine_id": 1}`, `{"machine_id": 1}, {"machine_id": 1}`)
+    job = start_job(1000, both_sides)
+    expect admin().get("/jobs/{job}").int_at("sections.0.sheets") == 1243
+    expect report(job, 1, 1120, 123, ends_run: true).text_at("job.status") == "enough"
+    expect report(job, 2, 1000, 120, ends_run: true).text_at("job.status") == "complete"
+    expect loss_of(1, 1) == "100, 2.0000, scaled, 2"
+  })
+}
+
+test "a binder that cuts two books from each set can finish one more than was ordered" {
+  with_shop(() => {
+    job = start_job(1001, booklet.replace(`"machine_id": 3`, `"machine_id": 3, "cut_into": 2`))
+    expect sheets_in(admin().get("/jobs/{job}"), "sections") == [233, 1187]
+    _ = report(job, cover_press, 130, 103)
+    _ = report(job, text_press, 1065, 122)
+    _ = report(job, folder, 1034, 31)
+
+    done = report(job, binder, 501, 16)
+    expect done.text_at("job.status") == "complete" and done.int_at("job.finished") == 1002
+  })
+}
+
+test "with no binding, the scarcest section limits the finished sets, and only it is short" {
+  with_shop(() => {
+    unbound = booklet.cut_text(`"binding"`).0.trim().trim_suffix(",")
+    job = start_job(1000, unbound)
+    expect sheets_in(admin().get("/jobs/{job}"), "sections") == [355, 2181]
+    _ = report(job, cover_press, 250, 105, ends_run: true)
+    _ = report(job, text_press, 2040, 141, ends_run: true)
+
+    warned = report(job, folder, 1999, 41)
+    expect warned.text_at("job.status") == "short" and warned.int_at("job.finished") == 999
+    expect warned.json_at("job.shortages") == `[{"section":"text","sheets":103,"enough_for":999}]`
   })
 }
 

@@ -12,7 +12,7 @@ import ./shop {
 
 with main
 
-// ## Safeties that are refused
+// ## Reading a safety
 
 fn is_bad_safety(reply: Reply) -> Bool {
   reply.status() == 400 and reply.text_at("field") == "safety"
@@ -77,6 +77,16 @@ test "a route that has a safety names any query parameter that it doesn't take, 
     }
 
     expect test_db.read_rows() == before
+  })
+}
+
+test "other routes ignore a query parameter that they don't take" {
+  with_shop(() => {
+    job = start_job(1000, flyer)
+    for (path, query) in [("/jobs/{job}", "safety=90"), ("/jobs", "closd=true")] {
+      reply = admin().get("{path}?{query}")
+      expect reply.status() == 200 and reply.body == admin().get(path).body
+    }
   })
 }
 

@@ -140,13 +140,14 @@ pub fn issue(job: Int, section: Str, sheets: Int) -> Reply {
   admin().post("/jobs/{job}/paper", paper_json(section, sheets))
 }
 
+// The `sheets` of each item of a list in the reply.
+pub fn sheets_in(reply: Reply, list: Str) -> List<Int> {
+  List.filled_by(reply.int_at("{list}.size"), at => reply.int_at("{list}.{at}.sheets"))
+}
+
 // The status of a job of flyers after an entry, and the sheets of its shortage and its top-up.
 pub fn warnings_in(reply: Reply) -> (Text, List<Int>, List<Int>) {
   (reply.text_at("job.status"), sheets_in(reply, "job.shortages"), sheets_in(reply, "job.top_ups"))
-}
-
-fn sheets_in(reply: Reply, list: Str) -> List<Int> {
-  List.filled_by(reply.int_at("{list}.size"), at => reply.int_at("{list}.{at}.sheets"))
 }
 
 // ## Losses
