@@ -49,6 +49,8 @@ fn list_machines(_: SignedIn<Caller>, paging: Paging) -> Page<Machine> {
 }
 
 type StartingSetup = Int where 0 <= it <= 1_000_000
+
+// src/run.stet relies on this limit, which the database doesn't check.
 type StartingRate = Percent where 0 <= it <= 100
 
 data StartingLoss { setup: StartingSetup, running_percent: StartingRate }

@@ -1,13 +1,9 @@
 // Fits a setup loss and a running loss to a machine's runs on one paper, leaving out any wreck. It
 // goes by medians (the Theil-Sen line), which the bad runs that remain sway less than averages.
 // Where runs spoil too few pieces for a median to measure the loss, it goes by their totals.
-import ./loss { Count, Loss, Percent, whole }
-
-// Far more than a job's entries can add up to, and few enough that their millionths fit in an Int.
-pub type Total = Int where 0 <= it <= 9_000_000_000_000
-
-// A run that made nothing never finished its setup, so it says nothing about either loss.
-pub data Run { good: Total, spoiled: Total } where good >= 1
+import ./loss { Count, Loss, Percent, is_nothing, whole }
+import ./run { Run, joint_allowance, scale_rate }
+import ./wreck { find_wreck, is_wreck }
 
 // - `starting`: there's too little to learn from, so it's the machine's starting loss.
 // - `scaled`: the runs can't tell the two losses apart.
@@ -20,8 +16,8 @@ pub data Fit { loss: Loss, basis: Basis, runs: List<Run> }
 // A machine that does spoil some can make fewer good pieces than this without showing it.
 const enough_good = 1000
 
-// In a run that's expected to spoil fewer pieces than this, much of that can be rounding.
-const enough_expected = 10
+// Much of an allowance that's under this many pieces can be rounding.
+const enough_allowance = 10
 
 pub fn fit(runs: [Run], starting: Loss) -> Fit {
   // A wreck has no say: the answer is the one that the other runs give.
@@ -40,62 +36,6 @@ pub fn fit(runs: [Run], starting: Loss) -> Fit {
 
   wreck = find_wreck(runs, starting) else return fit_all(runs, starting)
   fit_all(runs[..wreck] + runs[wreck + 1..], starting)
-}
-
-spec fn is_nothing(loss: Loss) -> Bool { loss.setup == 0 and loss.millionths() == 0 }
-
-// A run's score is what it spoiled, divided by what the starting loss expects it to. A wreck scores
-// more than twice every other run. The fractions are cross-multiplied, to compare them exactly.
-spec fn is_wreck(runs: [Run], at: Int, starting: Loss) -> Bool {
-  runs.size >= 3
-    and not is_nothing(starting)
-    and 0 <= at < runs.size
-    and every other in 0..runs.size {
-      other == at
-        or runs[at].spoiled * allowance(runs[other], starting)
-          > 2 * runs[other].spoiled * allowance(runs[at], starting)
-    }
-}
-
-// The whole pieces that a loss expects a run to spoil.
-pub spec fn allowance(run: Run, loss: Loss) -> Int {
-  loss.setup + (run.good * loss.millionths()).ceil_div(whole)
-}
-
-fn find_wreck(runs: [Run], starting: Loss) -> Size? {
-  claim if result is some(at) { is_wreck(runs, at, starting) }
-  claim every at in 0..runs.size {
-    if is_wreck(runs, at, starting) { result == at }
-  }
-
-  if runs.size < 3 or (starting.setup == 0 and starting.millionths() == 0) { return none }
-
-  // A wreck displaces whichever run is suspected before it, and no later run displaces a wreck.
-  var suspect = 0
-  for at, run in runs {
-    invariant every earlier in 0..at {
-      if is_wreck(runs, earlier, starting) { suspect == earlier }
-    }
-
-    if scores_over_twice(run, runs[suspect], starting) { suspect = at }
-  }
-
-  for at, run in runs {
-    if at != suspect and not scores_over_twice(runs[suspect], run, starting) { return none }
-  }
-
-  suspect
-}
-
-fn scores_over_twice(run: Run, other: Run, starting: Loss) -> Bool {
-  i128(run.spoiled) * predicted(other, starting)
-    > 2 * i128(other.spoiled) * predicted(run, starting)
-}
-
-fn predicted(run: Run, starting: Loss) -> Count {
-  claim result == allowance(run, starting)
-
-  starting.spoiled(run.good) else panic("a starting rate is at most 100%")
 }
 
 fn fit_all(runs: [Run], starting: Loss) -> Fit {
@@ -202,23 +142,11 @@ fn are_far_apart(shorter: Run, longer: Run) -> Bool {
 // The starting rate, scaled by how the runs did against the starting loss.
 fn scaled_rate(runs: [Run], starting: Loss) -> Count {
   if starting.millionths() == 0 { return 0 }
-  if runs.count(run => predicted(run, starting) < enough_expected) * 2 > runs.size {
-    return scale(starting, runs.sum(run => run.spoiled), predicted_together(runs, starting))
+  if runs.count(run => run.allowance(starting) < enough_allowance) * 2 > runs.size {
+    return scale_rate(starting, runs.sum(run => run.spoiled), joint_allowance(runs, starting))
   }
 
-  median(runs.map(run => scale(starting, run.spoiled, predicted(run, starting))))
-}
-
-fn scale(starting: Loss, spoiled: Int, expected: Int) -> Count {
-  starting.millionths().mul_div(spoiled, expected, :ceiling)
-    else panic("a starting rate is at most 100%")
-}
-
-// Each run has its own setup, but their running loss is only rounded up once.
-fn predicted_together(runs: [Run], starting: Loss) -> Count {
-  running = Loss { ..starting, setup: 0 }.spoiled(runs.sum(run => run.good))
-    else panic("a starting rate is at most 100%")
-  runs.size * starting.setup + running
+  median(runs.map(run => scale_rate(starting, run.spoiled, run.allowance(starting))))
 }
 
 // Of two in the middle it returns the higher, since running short costs more than spare paper.

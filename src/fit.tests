@@ -197,14 +197,14 @@ data Ordinary { good: Pieces, percent_over: PercentOver }
 
 fn Starting.loss(self) -> Loss { Loss { setup: @setup, running_percent: @rate } }
 
-fn Starting.expects(self, good: Pieces) -> Int {
-  @loss().spoiled(good) else panic("the rate is at most 100%")
+fn Starting.allowance(self, good: Pieces) -> Int {
+  @loss().spoiled(good) else panic("a StartingRate is at most 100%")
 }
 
 fn Starting.run(self, ordinary: Ordinary) -> Run {
   Run {
     good: ordinary.good,
-    spoiled: @expects(ordinary.good) * (100 + ordinary.percent_over) / 100,
+    spoiled: @allowance(ordinary.good) * (100 + ordinary.percent_over) / 100,
   }
 }
 
@@ -219,7 +219,7 @@ test "ordinary runs are all learned from, and a wreck of any size changes nothin
   before = fit(ordinary, starting.loss())
   expect before.runs == ordinary
 
-  wreck = Run { good, spoiled: 4 * starting.expects(good) + extra }
+  wreck = Run { good, spoiled: 4 * starting.allowance(good) + extra }
   for at in 0..=ordinary.size {
     expect fit(ordinary[..at] + [wreck] + ordinary[at..], starting.loss()) == before
   }

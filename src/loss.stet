@@ -15,6 +15,14 @@ pub data Loss is Json, Row { setup: Count, running_percent: Rate }
 
 pub fn Loss.millionths(self) -> Count { @running_percent.units }
 
+pub spec fn is_nothing(loss: Loss) -> Bool { loss.setup == 0 and loss.millionths() == 0 }
+
+pub fn Loss.is_zero(self) -> Bool {
+  claim result == is_nothing(self)
+
+  @setup == 0 and @millionths() == 0
+}
+
 pub spec fn Loss.is_within(self, other: Loss) -> Bool {
   @setup <= other.setup and @millionths() <= other.millionths()
 }

@@ -4,11 +4,12 @@ import json { Json }
 import sql { Row }
 import server/db { Tx }
 import ./access { Machine }
-import ./fit { Basis, Fit, Total }
+import ./fit { Basis, Fit }
 import ./layout { Pairing }
 import ./loss { Loss }
 import ./margin { Safety, margin_of }
 import ./progress { Progress }
+import ./run { Run, Total }
 
 // Machines wear and get serviced, so only this many of the latest runs count.
 const recent_runs = 30
@@ -65,10 +66,10 @@ pub fn load(edit tx: Tx, wanted: Set<Pairing>) -> Losses {
   starting_losses = Map.of(machines, machine => (machine.id.value, machine.starting_loss))
   papers = Set.of(tx.all<Int>("select id from {access.papers()} where id = any({paper_ids})"))
 
-  var runs = Map<Pairing, List<fit.Run>>()
+  var runs = Map<Pairing, List<Run>>()
   for run in load_recent_runs(edit tx, machine_ids, paper_ids) {
     pairing = Pairing { machine_id: run.machine_id, paper_id: run.paper_id }
-    runs.get_or_insert(pairing, []).push(fit.Run { good: run.good, spoiled: run.spoiled })
+    runs.get_or_insert(pairing, []).push(Run { good: run.good, spoiled: run.spoiled })
   }
 
   var by_pairing = Map<Pairing, Fit>()

@@ -1,6 +1,7 @@
 // How much more than its fitted loss to allow a machine, which is learned from how its runs vary.
-import ./fit { Fit, Run, allowance }
+import ./fit { Fit }
 import ./loss { Count, Loss }
+import ./run { Run, allowance_of }
 
 // The percentage of a machine's runs to allow for.
 pub type Safety = Int where 0 <= it <= 100
@@ -22,7 +23,7 @@ pub fn margin_of(fitted: Fit, safety: Safety) -> Count {
     }
   }
 
-  if safety == 0 or (fitted.loss.setup == 0 and fitted.loss.millionths() == 0) { return 0 }
+  if safety == 0 or fitted.loss.is_zero() { return 0 }
 
   overruns = fitted.runs.map(run => overrun(run, fitted.loss))
   learned = percentile(overruns, safety)
@@ -33,20 +34,20 @@ spec fn covers_enough(margin: Int, fitted: Fit, safety: Int) -> Bool {
   fitted.runs.count(run => covers(margin, run, fitted.loss)) * 100 >= fitted.runs.size * safety
 }
 
-// The run spoiled at most `margin` percent more than the whole pieces that the loss expects.
+// The run spoiled at most `margin` percent more than its allowance.
 spec fn covers(margin: Int, run: Run, loss: Loss) -> Bool {
-  run.spoiled * 100 <= allowance(run, loss) * (100 + margin)
+  run.spoiled * 100 <= allowance_of(run, loss) * (100 + margin)
 }
 
 // Returns the smallest margin that covers the run.
 fn overrun(run: Run, loss: Loss) -> Count {
-  require loss.setup > 0 or loss.millionths() > 0
+  require not loss.is_zero()
 
   claim every margin: Count { covers(margin, run, loss) == (margin >= result) }
 
-  // A loss that expects too many to count expects more than any run spoiled.
-  expected = loss.spoiled(run.good) else return 0
-  max((run.spoiled * 100).ceil_div(expected) - 100, 0)
+  // An allowance that's too large to count is more than any run spoiled.
+  allowance = loss.spoiled(run.good) else return 0
+  max((run.spoiled * 100).ceil_div(allowance) - 100, 0)
 }
 
 // Returns the smallest limit that at least `percent` of the values are within.

@@ -11,6 +11,7 @@ import ../losses { LossView }
 import ../main
 import ../margin { Safety, margin_of }
 import ../model
+import ../run { Run }
 import ./shop {
   add_operator, admin, binder, booklet, cover_press, folder, pallet_json, paper_json, report,
   set_safety, start_job, text_press, with_shop,
@@ -93,13 +94,13 @@ const starting_losses = [
 fn expect_server_to_follow(ledgers: [Ledger]) {
   jobs =
     ledgers.map(ledger => ledger.piles() else panic("the server took entries that don't add up"))
-  var rows = List<Text>(), runs = Map<Pairing, List<fit.Run>>()
+  var rows = List<Text>(), runs = Map<Pairing, List<Run>>()
   for at, piles in jobs {
     for run in piles.ended_runs.filter(run => run.good > 0) {
       pairing = piles.machines[run.step].pairing
       made_by = "{ledgers[at].id} {pairing.machine_id} {pairing.paper_id}"
       rows.push("{run.last_entry} {made_by} {run.good} {run.spoiled}")
-      runs.get_or_insert(pairing, []).push(fit.Run { good: run.good, spoiled: run.spoiled })
+      runs.get_or_insert(pairing, []).push(Run { good: run.good, spoiled: run.spoiled })
     }
   }
 
