@@ -1,8 +1,9 @@
-// Fits a setup loss and a running loss to a machine's runs on one paper, leaving out any wreck. It
-// goes by medians (the Theil-Sen line), which the bad runs that remain sway less than averages.
-// Where runs spoil too few pieces for a median to measure the loss, it goes by their totals.
-import ./loss { Count, Loss, Percent, is_nothing, whole }
-import ./run { Run, joint_allowance, scale_rate }
+// Fits a setup loss and a running loss to a machine's runs on one paper. It leaves out any wreck,
+// and then chooses the method that suits the other runs.
+import ./loss { Count, Loss, is_nothing, whole }
+import ./medians { excess, share }
+import ./run { Run }
+import ./totals
 import ./wreck { find_wreck, is_wreck }
 
 // - `starting`: there's too little to learn from, so it's the machine's starting loss.
@@ -12,12 +13,6 @@ pub type Basis = starting | scaled | fitted
 
 // `runs` are those that the loss is fitted to.
 pub data Fit { loss: Loss, basis: Basis, runs: List<Run> }
-
-// A machine that does spoil some can make fewer good pieces than this without showing it.
-const enough_good = 1000
-
-// Much of an allowance that's under this many pieces can be rounding.
-const enough_allowance = 10
 
 pub fn fit(runs: [Run], starting: Loss) -> Fit {
   // A wreck has no say: the answer is the one that the other runs give.
@@ -37,6 +32,44 @@ pub fn fit(runs: [Run], starting: Loss) -> Fit {
   wreck = find_wreck(runs, starting) else return fit_all(runs, starting)
   fit_all(runs[..wreck] + runs[wreck + 1..], starting)
 }
+
+// ## Choosing a method
+
+type Method =
+  | keep_starting
+  | overall_share
+  | slope(rate: Count)
+  | setup_only
+  | scale_by_totals
+  | scale_by_medians
+
+// A machine that does spoil some can make fewer good pieces than this without showing it.
+const enough_good = 1000
+
+// Much of an allowance that's under this many pieces can be rounding.
+const enough_allowance = 10
+
+fn choose_method(runs: [Run], starting: Loss) -> Method {
+  if runs.is_empty() { return :keep_starting }
+  if are_mostly_clean(runs) {
+    return if runs.sum(run => run.good) < enough_good { :keep_starting } else { :overall_share }
+  }
+
+  if medians.slope(runs) is some(rate) { return :slope(rate) }
+
+  // The runs can't tell the two losses apart, so the starting loss has to say how they're split.
+  if starting.millionths() == 0 { return :setup_only }
+  if are_mostly_short(runs, starting) { :scale_by_totals } else { :scale_by_medians }
+}
+
+// The median run then spoiled nothing, whatever the others did.
+fn are_mostly_clean(runs: [Run]) -> Bool { runs.count(run => run.spoiled == 0) * 2 > runs.size }
+
+fn are_mostly_short(runs: [Run], starting: Loss) -> Bool {
+  runs.count(run => run.allowance(starting) < enough_allowance) * 2 > runs.size
+}
+
+// ## Fitting by it
 
 fn fit_all(runs: [Run], starting: Loss) -> Fit {
   spec most_are_clean = runs.count(run => run.spoiled == 0) * 2 > runs.size
@@ -63,110 +96,17 @@ fn fit_all(runs: [Run], starting: Loss) -> Fit {
       and runs.count(run => share(run) >= result.loss.millionths()) * 2 >= runs.size
   }
 
-  if runs.is_empty() or (are_mostly_clean(runs) and runs.sum(run => run.good) < enough_good) {
-    return Fit { loss: starting, basis: :starting, runs }
+  (loss, basis): (Loss, Basis) = match choose_method(runs, starting) {
+    :keep_starting => (starting, :starting)
+    :overall_share =>
+      (totals.fit_loss(runs), if medians.slope(runs) is none { :scaled } else { :fitted })
+    :slope(rate) => (medians.fit_loss(runs, rate), :fitted)
+    :setup_only => (medians.fit_loss(runs, 0), :scaled)
+    :scale_by_totals => (medians.fit_loss(runs, totals.scaled_rate(runs, starting)), :scaled)
+    :scale_by_medians => (medians.fit_loss(runs, medians.scaled_rate(runs, starting)), :scaled)
   }
 
-  slope = median_slope(runs)
-  basis: Basis = if slope is none { :scaled } else { :fitted }
-  if are_mostly_clean(runs) {
-    running_percent = Percent.units(overall_share(runs))
-    return Fit { loss: Loss { setup: 0, running_percent }, basis, runs }
-  }
-
-  proposed = slope else scaled_rate(runs, starting)
-
-  // A line that's steeper than this would need a setup loss below zero.
-  steepest = median(runs.map(run => share(run)))
-  rate: Count = min(proposed, steepest)
-  setup = median(runs.map(run => excess(run, rate)))
-
-  // At least half of the runs bear out the steepest rate, and so any lower one.
-  prove runs.count(run => share(run) >= steepest) * 2 >= runs.size
-  proof weaker_test_counts_more(runs, run => share(run) >= steepest, run => share(run) >= rate)
-  proof weaker_test_counts_more(
-    runs,
-    run => excess(run, rate) >= setup,
-    run => run.spoiled >= setup,
-  )
-  Fit { loss: Loss { setup, running_percent: Percent.units(rate) }, basis, runs }
-}
-
-// The median run then spoiled nothing, whatever the others did.
-fn are_mostly_clean(runs: [Run]) -> Bool { runs.count(run => run.spoiled == 0) * 2 > runs.size }
-
-// All that the runs spoiled, in millionths of all their good pieces.
-fn overall_share(runs: [Run]) -> Count {
-  require runs.sum(run => run.good) > 0
-
-  claim result == (runs.sum(run => run.spoiled) * whole).ceil_div(runs.sum(run => run.good))
-
-  runs.sum(run => run.spoiled).mul_div(whole, runs.sum(run => run.good), :ceiling)
-    else panic("it's at most the worst run's share")
-}
-
-// All that a run spoiled, in millionths of its good pieces.
-fn share(run: Run) -> Count {
-  claim (result - 1) * run.good < run.spoiled * whole <= result * run.good
-
-  (run.spoiled * whole).ceil_div(run.good)
-}
-
-// What a run spoiled beyond a running loss of `rate` millionths.
-fn excess(run: Run, rate: Count) -> Count {
-  claim result == max(run.spoiled - (run.good * rate + whole - 1) / whole, 0)
-
-  running = (i128(run.good) * rate + whole - 1) / whole
-  if running >= run.spoiled { 0 } else { run.spoiled - Int(running) }
-}
-
-// Returns none if the runs are too alike in length, or if the longer ones spoiled less.
-fn median_slope(runs: [Run]) -> Count? {
-  var slopes = List<Int>()
-  for shorter in runs {
-    for longer in runs {
-      if not are_far_apart(shorter, longer) { continue }
-      slopes.push(((longer.spoiled - shorter.spoiled) * whole).ceil_div(longer.good - shorter.good))
-    }
-  }
-
-  slopes.sort()
-  Count.of(try slopes.get(slopes.size / 2))
-}
-
-// Between closer runs, the luck of the setup would swamp the running loss.
-fn are_far_apart(shorter: Run, longer: Run) -> Bool {
-  longer.good - shorter.good >= max(500, shorter.good.ceil_div(2))
-}
-
-// The starting rate, scaled by how the runs did against the starting loss.
-fn scaled_rate(runs: [Run], starting: Loss) -> Count {
-  if starting.millionths() == 0 { return 0 }
-  if runs.count(run => run.allowance(starting) < enough_allowance) * 2 > runs.size {
-    return scale_rate(starting, runs.sum(run => run.spoiled), joint_allowance(runs, starting))
-  }
-
-  median(runs.map(run => scale_rate(starting, run.spoiled, run.allowance(starting))))
-}
-
-// Of two in the middle it returns the higher, since running short costs more than spare paper.
-fn median(values: [Count]) -> Count {
-  require not values.is_empty()
-
-  claim values.count(value => value <= result) * 2 > values.size
-  claim values.count(value => value >= result) * 2 >= values.size
-
-  values.sorted()[values.size / 2]
-}
-
-proof fn weaker_test_counts_more(runs: [Run], strong: fn(Run) -> Bool, weak: fn(Run) -> Bool) {
-  require every run in runs {
-    if strong(run) { weak(run) }
-  }
-
-  claim runs.count(strong) <= runs.count(weak)
-
-  if not runs.is_empty() { weaker_test_counts_more(runs[..runs.size - 1], strong, weak) }
+  Fit { loss, basis, runs }
 }
 
 // Among three or more runs, unless most are clean, no one of them takes either loss past what

@@ -1,3 +1,4 @@
+import ./loss { Percent }
 import ./margin { Safety, margin_of }
 
 const guess = Loss { setup: 100, running_percent: 2 }

@@ -28,6 +28,8 @@ pub fn joint_allowance(runs: [Run], starting: Loss) -> Count {
 
 // Returns the starting rate in millionths, scaled by what was spoiled against its allowance.
 pub fn scale_rate(starting: Loss, spoiled: Int, allowance: Int) -> Count {
+  require allowance > 0
+
   within_starting_limit(starting.millionths().mul_div(spoiled, allowance, :ceiling))
 }
 
