@@ -6,7 +6,7 @@ import server/db { Page, Tx }
 import server/http { Created, SignedIn }
 import server/owned
 import server/verbs { Verbs }
-import ./job_store { Job, Overdrawn, Pallet, Paper, SignedEntry, StepNumber }
+import ./job_store { Job, Overdrawn, Pallet, PaperIssue, SignedEntry, StepNumber }
 import ./job_views { Outlook }
 import ./losses
 import ./progress { Amount }
@@ -44,7 +44,12 @@ fn add_pallet(caller: SignedIn<Caller>, edit tx: Tx, id: Int, new: NewPallet) ->
   Created(settle(edit tx, job, entry_id))
 }
 
-fn add_paper(caller: SignedIn<Caller>, edit tx: Tx, id: Int, paper: Paper) -> Created<Recorded> {
+fn add_paper(
+  caller: SignedIn<Caller>,
+  edit tx: Tx,
+  id: Int,
+  issue: PaperIssue,
+) -> Created<Recorded> {
   claim before job_store.add_paper(_, changed, _, _) {
     last job_store.lock returned locked and locked.id == changed.id
   }
@@ -54,8 +59,8 @@ fn add_paper(caller: SignedIn<Caller>, edit tx: Tx, id: Int, paper: Paper) -> Cr
   }
 
   job = lock_to_add(edit tx, id)
-  check_paper(job, paper)
-  entry_id = job_store.add_paper(edit tx, job, paper, caller.id.account)
+  check_paper(job, issue)
+  entry_id = job_store.add_paper(edit tx, job, issue, caller.id.account)
   Created(settle(edit tx, job, entry_id))
 }
 
@@ -87,7 +92,7 @@ fn correct_paper(
   edit tx: Tx,
   id: Int,
   entry_id: Int,
-  paper: Paper,
+  issue: PaperIssue,
 ) -> Recorded {
   claim before job_store.correct_paper(_, changed, _, _, _) {
     last job_store.lock returned locked and locked.id == changed.id
@@ -100,8 +105,8 @@ fn correct_paper(
   }
 
   job = job_store.lock(edit tx, id)
-  check_paper(job, paper)
-  job_store.correct_paper(edit tx, job, entry_id, paper, caller.id.account)
+  check_paper(job, issue)
+  job_store.correct_paper(edit tx, job, entry_id, issue, caller.id.account)
   settle(edit tx, job, entry_id)
 }
 
@@ -131,8 +136,8 @@ fn check_pallet(job: Job, pallet: Pallet) {
   }
 }
 
-fn check_paper(job: Job, paper: Paper) {
-  if job.layout.value.find_section(paper.section) is none {
+fn check_paper(job: Job, issue: PaperIssue) {
+  if job.layout.value.find_section(issue.section) is none {
     fail error.new(422, "The job has no section of that name.", code: "unknown_section")
   }
 }
@@ -152,6 +157,6 @@ fn settle(edit tx: Tx, job: Job, entry_id: Int) -> Recorded {
   }
 
   losses.learn(edit tx, job.id.value, progress)
-  expected = losses.load(edit tx, job.layout.value.pairings())
-  Recorded { entry_id, job: job_views.outlook(job, progress, expected) }
+  learned = losses.load(edit tx, job.layout.value.pairings())
+  Recorded { entry_id, job: job_views.outlook(job, progress, learned) }
 }

@@ -30,10 +30,10 @@ pub fn plan_order(
   layout: Layout,
   quantity: Quantity,
   safety: Safety,
-  expected: Losses,
+  learned: Losses,
 ) -> OrderPlan {
-  spec safe = book_of(layout, safety, expected)
-  spec ordinary = book_of(layout, 0, expected)
+  spec safe = book_of(layout, safety, learned)
+  spec ordinary = book_of(layout, 0, learned)
 
   // An order is refused for these two reasons, and for no other.
   claim fails
@@ -60,7 +60,7 @@ pub fn plan_order(
     }
   }
 
-  fewest = plan_fewest(layout, quantity, safety, expected)
+  fewest = plan_fewest(layout, quantity, safety, learned)
   if safety == 0 {
     return OrderPlan { sheets: fewest.sections.map(section => section.supply), fewest }
   }
@@ -68,7 +68,7 @@ pub fn plan_order(
   proof book.more_sheets_never_give_less(max_amount - least_spare, max_amount)
 
   // A large order keeps the floor of the largest small one, or it could get fewer sheets than that.
-  small = plan_fewest(layout, min(quantity, largest_small_order), 0, expected)
+  small = plan_fewest(layout, min(quantity, largest_small_order), 0, learned)
   sheets: List<Count> = List.filled_by(layout.sections.size, at => {
     max(fewest.sections[at].supply, small.sections[at].supply + least_spare)
   })
@@ -96,8 +96,8 @@ spec fn is_ample(
 }
 
 // Plans the fewest sheets that fill an order by the safe losses.
-fn plan_fewest(layout: Layout, quantity: Quantity, safety: Safety, expected: Losses) -> BookPlan {
-  spec made = book_of(layout, safety, expected)
+fn plan_fewest(layout: Layout, quantity: Quantity, safety: Safety, learned: Losses) -> BookPlan {
+  spec made = book_of(layout, safety, learned)
 
   // An order is refused for these two reasons, and for no other.
   claim fails
@@ -121,10 +121,10 @@ fn plan_fewest(layout: Layout, quantity: Quantity, safety: Safety, expected: Los
   proof allowed_sheets_can_be_counted(
     made,
     layout,
-    pairing => expected.safe(pairing, safety),
+    pairing => learned.safe(pairing, safety),
     quantity,
   )
-  plan = book_of(layout, safety, expected).plan(quantity)
+  plan = book_of(layout, safety, learned).plan(quantity)
   if plan is some(found) and found.sections.all(section => section.supply <= max_amount) {
     return found
   }
@@ -136,16 +136,16 @@ fn too_many_sheets() -> error.Error {
   error.new(422, "A section would need over {max_amount} sheets.", code: "too_many_sheets")
 }
 
-fn book_of(layout: Layout, safety: Safety, expected: Losses) -> Book {
-  claim is_unstarted(result, layout, pairing => expected.safe(pairing, safety))
+fn book_of(layout: Layout, safety: Safety, learned: Losses) -> Book {
+  claim is_unstarted(result, layout, pairing => learned.safe(pairing, safety))
 
-  layout.book(pairing => expected.safe(pairing, safety))
+  layout.book(pairing => learned.safe(pairing, safety))
 }
 
 // Neither a higher safety nor a larger order gets a section fewer sheets.
 pub proof fn asking_more_never_gets_less(
   layout: Layout,
-  expected: Losses,
+  learned: Losses,
   smaller: Quantity,
   larger: Quantity,
   lower: Safety,
@@ -154,13 +154,13 @@ pub proof fn asking_more_never_gets_less(
   more: OrderPlan,
 ) {
   require smaller <= larger, lower <= higher
-  require plan_order(layout, smaller, lower, expected) returns planned and planned == less
-  require plan_order(layout, larger, higher, expected) returns planned and planned == more
+  require plan_order(layout, smaller, lower, learned) returns planned and planned == less
+  require plan_order(layout, larger, higher, learned) returns planned and planned == more
 
   claim every at in 0..layout.sections.size { less.sheets[at] <= more.sheets[at] } by {
-    spec better = book_of(layout, lower, expected)
-    spec worse = book_of(layout, higher, expected)
-    losses.higher_safety_never_lowers_loss(expected, lower, higher)
+    spec better = book_of(layout, lower, learned)
+    spec worse = book_of(layout, higher, learned)
+    losses.higher_safety_never_lowers_loss(learned, lower, higher)
     book.worse_losses_never_give_more(better, worse, at, more.sheets[at])
   }
 }
@@ -210,10 +210,10 @@ fn estimate(_: SignedIn<Caller>, edit tx: Tx, request: http.Request, order: Orde
 
   queries.refuse_unknown(request)
   layout = order.layout.value
-  expected = losses.load(edit tx, layout.pairings())
-  plan = plan_order(layout, order.quantity, order.safety, expected)
-  ordinary = plan_order(layout, order.quantity, 0, expected)
-  show_plan(layout, plan, ordinary, order.safety, expected)
+  learned = losses.load(edit tx, layout.pairings())
+  plan = plan_order(layout, order.quantity, order.safety, learned)
+  ordinary = plan_order(layout, order.quantity, 0, learned)
+  show_plan(layout, plan, ordinary, order.safety, learned)
 }
 
 fn show_plan(
@@ -221,7 +221,7 @@ fn show_plan(
   plan: OrderPlan,
   ordinary: OrderPlan,
   safety: Safety,
-  expected: Losses,
+  learned: Losses,
 ) -> Estimate {
   claim shows_passes(result.binding, layout.binding_steps(), plan.fewest.binding)
   claim result.sections.size == layout.sections.size and every at, section in layout.sections {
@@ -252,7 +252,7 @@ fn show_plan(
 
     sheets = plan.sheets[at]
     spare = sheets - ordinary.sheets[at]
-    steps = show_steps(section.steps, section.paper_id, plan.fewest.sections[at], safety, expected)
+    steps = show_steps(section.steps, section.paper_id, plan.fewest.sections[at], safety, learned)
     sections.push(SectionEstimate {
       name: section.name,
       paper_id: section.paper_id,
@@ -273,7 +273,7 @@ fn show_plan(
     sections,
     binding: match layout.binding {
       some(binding) =>
-        show_steps(binding.steps, binding.paper_id, plan.fewest.binding, safety, expected)
+        show_steps(binding.steps, binding.paper_id, plan.fewest.binding, safety, learned)
       none => []
     },
   }
@@ -284,13 +284,13 @@ fn show_steps(
   paper_id: Int,
   plan: Plan,
   safety: Safety,
-  expected: Losses,
+  learned: Losses,
 ) -> List<StepEstimate> {
   List.filled_by(steps.size, at => StepEstimate {
     machine_id: steps[at].machine_id,
     good: plan.passes[at].good,
     spoiled: plan.passes[at].spoiled,
-    loss: Flat(expected.view(Pairing { machine_id: steps[at].machine_id, paper_id }, safety)),
+    loss: Flat(learned.view(Pairing { machine_id: steps[at].machine_id, paper_id }, safety)),
   })
 }
 

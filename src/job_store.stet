@@ -35,7 +35,7 @@ pub fn lock_running(edit tx: Tx, id: Int) -> Job {
 }
 
 // Blank sheets that were issued to a section, at the start or for a reprint.
-pub data Paper is Json { section: Text, sheets: Amount }
+pub data PaperIssue is Json { section: Text, sheets: Amount }
 
 pub type StepNumber = Int where it >= 1
 
@@ -43,10 +43,10 @@ pub type StepNumber = Int where it >= 1
 pub data Pallet is Json { step: StepNumber, good: Amount, spoiled: Amount, ends_run: Bool }
 
 // Returns the entry's id.
-pub fn add_paper(edit tx: Tx, job: Job, paper: Paper, account: Str) -> Int {
+pub fn add_paper(edit tx: Tx, job: Job, issue: PaperIssue, account: Str) -> Int {
   row.required(tx.execute_one<Int>("""
     insert into {access.entries()} (job_id, section, sheets, recorded_by)
-    values ({job.id}, {paper.section}, {paper.sheets}, {account}::text::bigint) returning id
+    values ({job.id}, {issue.section}, {issue.sheets}, {account}::text::bigint) returning id
     """))
 }
 
@@ -61,10 +61,10 @@ pub fn add_pallet(edit tx: Tx, job: Job, pallet: Pallet, account: Str) -> Int {
 }
 
 // Fails with 404 unless the entry is one of this job's issues of paper.
-pub fn correct_paper(edit tx: Tx, job: Job, entry_id: Int, paper: Paper, account: Str) {
+pub fn correct_paper(edit tx: Tx, job: Job, entry_id: Int, issue: PaperIssue, account: Str) {
   tx.must_change("""
     update {access.entries()}
-    set section = {paper.section}, sheets = {paper.sheets},
+    set section = {issue.section}, sheets = {issue.sheets},
       corrected_by = {account}::text::bigint, corrected_at = now()
     where id = {entry_id} and job_id = {job.id} and sheets is not null
     """)
@@ -84,7 +84,7 @@ pub fn count_entries(edit tx: Tx, job: Job) -> Int {
   row.required(tx.one<Int>("select count(*) from {access.entries()} where job_id = {job.id}"))
 }
 
-// It has either a Paper's fields or a Pallet's.
+// It has either a PaperIssue's fields or a Pallet's.
 data EntryRow is Json, Row {
   id: Int,
   section: Text?,

@@ -37,7 +37,7 @@ pub Outlook is row_ids.Searchable {
   skip top_ups
 }
 
-pub fn outlook(job: Job, progress: Progress, losses: Losses) -> Outlook {
+pub fn outlook(job: Job, progress: Progress, learned: Losses) -> Outlook {
   claim result.id == job.id and result.name == job.name and result.quantity == job.quantity
   claim result.safety == job.safety
   claim result.finished == progress.floor.finished()
@@ -45,8 +45,8 @@ pub fn outlook(job: Job, progress: Progress, losses: Losses) -> Outlook {
   claim (result.status is :closed) == job.is_closed
   claim (result.status is :short) == not result.shortages.is_empty()
   claim if not job.is_closed {
-    result.expected == remaining_of(progress, losses).expected()
-      and are_shortages_of(result.shortages, remaining_of(progress, losses), job)
+    result.expected == remaining_of(progress, learned).expected()
+      and are_shortages_of(result.shortages, remaining_of(progress, learned), job)
   }
 
   claim if job.is_closed {
@@ -54,8 +54,8 @@ pub fn outlook(job: Job, progress: Progress, losses: Losses) -> Outlook {
   } else {
     are_top_ups_of(
       result.top_ups,
-      remaining_of(progress, losses),
-      safe_remaining_of(progress, losses, job.safety),
+      remaining_of(progress, learned),
+      safe_remaining_of(progress, learned, job.safety),
       job,
     )
   }
@@ -82,7 +82,7 @@ pub fn outlook(job: Job, progress: Progress, losses: Losses) -> Outlook {
 
   if job.is_closed { return closed }
 
-  remaining = remaining_of(progress, losses)
+  remaining = remaining_of(progress, learned)
 
   // The books that are done are among those that each section is enough for.
   prove every section in remaining.sections {
@@ -95,7 +95,7 @@ pub fn outlook(job: Job, progress: Progress, losses: Losses) -> Outlook {
     enough_for: shortage.enough_for,
   })
 
-  safe = safe_remaining_of(progress, losses, job.safety)
+  safe = safe_remaining_of(progress, learned, job.safety)
   top_ups = remaining.top_ups(safe, job.quantity).map(top_up => TopUp {
     section: job.layout.value.sections[top_up.section].name,
     sheets: top_up.sheets,
@@ -108,29 +108,29 @@ pub fn outlook(job: Job, progress: Progress, losses: Losses) -> Outlook {
 pub proof fn safety_never_changes_a_warning(
   job: Job,
   progress: Progress,
-  losses: Losses,
+  learned: Losses,
   safety: Safety,
 ) {
-  claim if outlook(job, progress, losses) returns before
-      and outlook(Job { ..job, safety }, progress, losses) returns after {
+  claim if outlook(job, progress, learned) returns before
+      and outlook(Job { ..job, safety }, progress, learned) returns after {
     after.status == before.status
       and after.expected == before.expected
       and after.shortages == before.shortages
   }
 }
 
-fn remaining_of(progress: Progress, losses: Losses) -> Book {
+fn remaining_of(progress: Progress, learned: Losses) -> Book {
   claim has_pieces_of(result, progress.floor)
-  claim has_losses_to_come(result, progress, pairing => losses.of(pairing))
+  claim has_losses_to_come(result, progress, pairing => learned.of(pairing))
 
-  progress.remaining(pairing => losses.of(pairing))
+  progress.remaining(pairing => learned.of(pairing))
 }
 
-fn safe_remaining_of(progress: Progress, losses: Losses, safety: Safety) -> Book {
+fn safe_remaining_of(progress: Progress, learned: Losses, safety: Safety) -> Book {
   claim has_pieces_of(result, progress.floor)
-  claim has_losses_to_come(result, progress, pairing => losses.safe(pairing, safety))
+  claim has_losses_to_come(result, progress, pairing => learned.safe(pairing, safety))
 
-  progress.remaining(pairing => losses.safe(pairing, safety))
+  progress.remaining(pairing => learned.safe(pairing, safety))
 }
 
 // Each section that falls short is named, and each warning has the figures of the section it names.
@@ -203,12 +203,12 @@ data StepView {
   spoiled: Int,
 }
 
-pub fn in_full(job: Job, progress: Progress, losses: Losses) -> JobView {
+pub fn in_full(job: Job, progress: Progress, learned: Losses) -> JobView {
   claim last outlook returned shown and shown == result.outlook.value
 
   sections = job.layout.value.sections
   JobView {
-    outlook: Flat(outlook(job, progress, losses)),
+    outlook: Flat(outlook(job, progress, learned)),
     sections: List.filled_by(sections.size, at => SectionView {
       name: sections[at].name,
       per_book: sections[at].per_book,

@@ -9,7 +9,7 @@ import server/row
 import server/verbs { Verbs }
 import ./access { Caller, Estimator }
 import ./estimates
-import ./job_store { Job, Paper }
+import ./job_store { Job, PaperIssue }
 import ./job_views { JobView, Outlook }
 import ./layout { Layout, Quantity }
 import ./losses
@@ -37,8 +37,8 @@ fn start_job(
 ) -> Created<JobView> {
   queries.refuse_unknown(request)
   layout = new.layout.value
-  expected = losses.load(edit tx, layout.pairings())
-  plan = estimates.plan_order(layout, new.quantity, new.safety, expected)
+  learned = losses.load(edit tx, layout.pairings())
+  plan = estimates.plan_order(layout, new.quantity, new.safety, learned)
 
   job = row.required(tx.execute_one<Job>("""
     insert into {access.jobs()} (name, quantity, safety, layout)
@@ -46,11 +46,11 @@ fn start_job(
     """))
 
   for at, section in layout.sections {
-    paper = Paper { section: section.name, sheets: plan.sheets[at] }
-    _ = job_store.add_paper(edit tx, job, paper, estimator.id.account)
+    issue = PaperIssue { section: section.name, sheets: plan.sheets[at] }
+    _ = job_store.add_paper(edit tx, job, issue, estimator.id.account)
   }
 
-  Created(job_views.in_full(job, job_store.progress_of(edit tx, job), expected))
+  Created(job_views.in_full(job, job_store.progress_of(edit tx, job), learned))
 }
 
 fn show_job(_: SignedIn<Caller>, edit tx: Tx, id: Int) -> JobView {
@@ -59,8 +59,8 @@ fn show_job(_: SignedIn<Caller>, edit tx: Tx, id: Int) -> JobView {
 }
 
 fn view_of(edit tx: Tx, job: Job) -> JobView {
-  expected = losses.load(edit tx, job.layout.value.pairings())
-  job_views.in_full(job, job_store.progress_of(edit tx, job), expected)
+  learned = losses.load(edit tx, job.layout.value.pairings())
+  job_views.in_full(job, job_store.progress_of(edit tx, job), learned)
 }
 
 data Filter is http.Query { closed: Bool = false }
@@ -75,8 +75,8 @@ fn list_jobs(
   page = tx.page<Job>(access.jobs().where("is_closed = {filter.closed}"), "id", paging.page())
   var items = List<Outlook>()
   for job in page.items {
-    expected = losses.load(edit tx, job.layout.value.pairings())
-    items.push(job_views.outlook(job, job_store.progress_of(edit tx, job), expected))
+    learned = losses.load(edit tx, job.layout.value.pairings())
+    items.push(job_views.outlook(job, job_store.progress_of(edit tx, job), learned))
   }
 
   Page { items, next: page.next }

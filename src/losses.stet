@@ -33,11 +33,11 @@ pub fn Losses.safe(self, pairing: Pairing, safety: Safety) -> Loss {
   fitted.loss.raised(margin_of(fitted, safety))
 }
 
-pub proof fn higher_safety_never_lowers_loss(losses: Losses, lower: Safety, higher: Safety) {
+pub proof fn higher_safety_never_lowers_loss(learned: Losses, lower: Safety, higher: Safety) {
   require lower <= higher
 
   claim every pairing: Pairing {
-    if losses.safe(pairing, lower) returns less and losses.safe(pairing, higher) returns more {
+    if learned.safe(pairing, lower) returns less and learned.safe(pairing, higher) returns more {
       less.is_within(more)
     }
   }

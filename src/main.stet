@@ -36,12 +36,12 @@ claim before losses.learn(_, job_id, progress) inside db.change {
 }
 
 // Each route forecasts a job from its own latest replay, and the losses that were read last.
-claim before job_views.outlook(job, progress, expected) inside db.change, db.snapshot {
+claim before job_views.outlook(job, progress, learned) inside db.change, db.snapshot {
   last job_store.replay(_, replayed_job) returned replayed
     and replayed_job == job
     and identical(replayed, progress)
     and last losses.load returned loaded
-    and identical(loaded, expected)
+    and identical(loaded, learned)
 }
 
 // Papers and machines are only written under the lock on names, which is taken before any is read.

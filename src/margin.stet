@@ -26,8 +26,8 @@ pub fn margin_of(fitted: Fit, safety: Safety) -> Count {
   if safety == 0 or fitted.loss.is_zero() { return 0 }
 
   overruns = fitted.runs.map(run => overrun(run, fitted.loss))
-  learned = percentile(overruns, safety)
-  if fitted.runs.size < enough_runs { max(learned, least_margin_of_few) } else { learned }
+  covering = percentile(overruns, safety)
+  if fitted.runs.size < enough_runs { max(covering, least_margin_of_few) } else { covering }
 }
 
 spec fn covers_enough(margin: Int, fitted: Fit, safety: Int) -> Bool {

@@ -61,8 +61,8 @@ test "the margin is the first that covers enough runs, when each is tried in tur
     if runs.size < 5 { tried = 25 }
     loop {
       covered = runs.count(((good, spoiled)) => {
-        expected = setup + (good * percent + 99) / 100
-        (spoiled - expected) * 100 <= expected * tried
+        allowance = setup + (good * percent + 99) / 100
+        (spoiled - allowance) * 100 <= allowance * tried
       })
 
       if covered * 100 >= safety * runs.size { break }

@@ -127,7 +127,7 @@ test "whatever has happened, the reprint finishes the job and a sheet less doesn
   quantity: Small,
   percent: Small,
 ) {
-  expected = Loss { setup: 3, running_percent: loss.Percent.units(percent * 10_000) }
+  step_loss = Loss { setup: 3, running_percent: loss.Percent.units(percent * 10_000) }
   var progress = Progress.new(booklet(books_per_set))
   progress.apply(0, :paper(0, 30))
   progress.apply(0, :paper(1, 90))
@@ -137,15 +137,16 @@ test "whatever has happened, the reprint finishes the job and a sheet less doesn
     progress.report(report.stop, good, min(report.spoiled / 4, waiting - good), report.ends_run)
   }
 
-  expect progress.remaining(_ => expected).expected() == finish_by_hand(progress, expected, [0, 0])
+  expect progress.remaining(_ => step_loss).expected()
+    == finish_by_hand(progress, step_loss, [0, 0])
 
-  reprints = progress.reprints(quantity, expected)
-  expect finish_by_hand(progress, expected, reprints) >= quantity
+  reprints = progress.reprints(quantity, step_loss)
+  expect finish_by_hand(progress, step_loss, reprints) >= quantity
   for section, sheets in reprints {
     if sheets == 0 { continue }
     var fewer = copy reprints
     fewer[section] -= 1
-    expect finish_by_hand(progress, expected, fewer) < quantity
+    expect finish_by_hand(progress, step_loss, fewer) < quantity
   }
 }
 
@@ -323,12 +324,12 @@ test "a job that goes as it was estimated is never warned, wherever its pallets 
   for at, section in plan.sections { progress.apply(0, :paper(at, section.supply)) }
 
   for stop, pass in plan.sections.flat_map(section => section.passes) + plan.binding.passes {
-    expected = shop.loss_of(progress.stops[stop].pairing)
-    setting_up = expected.setup * splits[stop].0 / 4
+    step_loss = shop.loss_of(progress.stops[stop].pairing)
+    setting_up = step_loss.setup * splits[stop].0 / 4
     good = pass.good * splits[stop].1 / 4
-    running = good * expected.millionths()
+    running = good * step_loss.millionths()
     rounds_up = splits[stop].2
-    spoiled = expected.setup + if rounds_up { running.ceil_div(whole) } else { running / whole }
+    spoiled = step_loss.setup + if rounds_up { running.ceil_div(whole) } else { running / whole }
     pallets = [
       Pallet { stop, good: 0, spoiled: setting_up, ends_run: false },
       Pallet { stop, good, spoiled: spoiled - setting_up, ends_run: false },

@@ -4,7 +4,7 @@ import json
 import tasks
 import server/test_db
 import ../fit
-import ../job_store { Paper }
+import ../job_store { PaperIssue }
 import ../layout { Layout, Pairing }
 import ../loss { Loss }
 import ../losses { LossView }
@@ -109,7 +109,7 @@ fn expect_server_to_follow(ledgers: [Ledger]) {
   )
   expect stored.filter_map(row => row[0]).sorted() == rows.sorted()
 
-  var learned = Map<Pairing, fit.Fit>()
+  var fits = Map<Pairing, fit.Fit>()
   for pairing in jobs[0].machines.map(machine => machine.pairing) {
     fitted = fit.fit(runs.get(pairing) else [], starting_losses[pairing.machine_id - 1])
     shown = admin().get("/machines/{pairing.machine_id}/losses/{pairing.paper_id}")
@@ -120,7 +120,7 @@ fn expect_server_to_follow(ledgers: [Ledger]) {
       margin_percent: 0,
     }
 
-    learned[pairing] = fitted
+    fits[pairing] = fitted
   }
 
   for at, piles in jobs {
@@ -130,7 +130,7 @@ fn expect_server_to_follow(ledgers: [Ledger]) {
       == if ledgers[at].is_closed {
         piles.books()
       } else {
-        piles.finish(pairing => learned[pairing].loss)
+        piles.finish(pairing => fits[pairing].loss)
       }
 
     for step, path in [
@@ -140,9 +140,9 @@ fn expect_server_to_follow(ledgers: [Ledger]) {
     }
 
     ledgers[at].expect_right_top_ups(
-      json.decode<List<Paper>>(shown.json_at("top_ups")),
+      json.decode<List<PaperIssue>>(shown.json_at("top_ups")),
       piles,
-      learned,
+      fits,
     )
   }
 }
@@ -150,38 +150,37 @@ fn expect_server_to_follow(ledgers: [Ledger]) {
 // The top-ups finish the job by both losses, and a sheet less of any one doesn't.
 fn Ledger.expect_right_top_ups(
   self,
-  top_ups: [Paper],
+  top_ups: [PaperIssue],
   piles: model.Job,
-  learned: Map<Pairing, fit.Fit>,
+  fits: Map<Pairing, fit.Fit>,
 ) {
   if @is_closed {
     expect top_ups.is_empty()
     return
   }
 
-  expect @is_enough_with(top_ups, piles, learned)
+  expect @is_enough_with(top_ups, piles, fits)
   for at, top_up in top_ups {
     expect top_up.sheets > 0
     var fewer = copy top_ups
     fewer[at].sheets -= 1
-    expect not @is_enough_with(fewer, piles, learned)
+    expect not @is_enough_with(fewer, piles, fits)
   }
 }
 
 fn Ledger.is_enough_with(
   self,
-  issued: [Paper],
+  issued: [PaperIssue],
   take piles: model.Job,
-  learned: Map<Pairing, fit.Fit>,
+  fits: Map<Pairing, fit.Fit>,
 ) -> Bool {
   for paper in issued {
     piles.issue(if paper.section == "cover" { 0 } else { 1 }, paper.sheets)
   }
 
-  piles.finish(pairing => learned[pairing].loss) >= 100
-    and piles.finish(
-      pairing => model.raised(learned[pairing].loss, margin_of(learned[pairing], @safety))
-    ) >= 100
+  piles.finish(pairing => fits[pairing].loss) >= 100
+    and piles.finish(pairing => model.raised(fits[pairing].loss, margin_of(fits[pairing], @safety)))
+      >= 100
 }
 
 // ## Drawn actions
