@@ -8,13 +8,13 @@ import server/owned
 import server/row
 import server/verbs { Verbs }
 import ./access { Caller, Estimator }
-import ./estimates
 import ./job_store { Job, PaperIssue }
 import ./job_views { JobView, Outlook }
 import ./layout { Layout, Quantity }
 import ./losses
 import ./margin { Safety }
 import ./names { Name }
+import ./planning { plan_order }
 import ./queries
 
 pub fn add_routes(edit router: http.Router<Caller>) {
@@ -38,7 +38,7 @@ fn start_job(
   queries.refuse_unknown(request)
   layout = new.layout.value
   learned = losses.load(edit tx, layout.pairings())
-  plan = estimates.plan_order(layout, new.quantity, new.safety, learned)
+  plan = plan_order(layout, new.quantity, new.safety, learned)
 
   job = row.required(tx.execute_one<Job>("""
     insert into {access.jobs()} (name, quantity, safety, layout)
