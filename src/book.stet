@@ -45,8 +45,8 @@ fn Section.plan(self, sets: Count) -> Plan? {
   @line.plan(pieces) catch _ { return none }
 }
 
-// Works out the sheets that each section needs besides what it has. For a new order that's the
-// estimate, and for a running job it's the reprint. Returns none if they're too many to count.
+// Works out the sheets that each section of a new order needs, or returns none if they're too many
+// to count. A running job's reprints come from `shortages`.
 pub fn Book.plan(self, quantity: Count) -> BookPlan? {
   // That many sheets fill the order, as do any more, and no fewer would.
   claim if result is some(plan) {
@@ -254,14 +254,6 @@ proof fn least_sets_need_least_sheets(
   }
 }
 
-pub proof fn larger_order_never_needs_less(book: Book, smaller: Count, larger: Count) {
-  require smaller <= larger
-
-  claim if book.plan(smaller) is some(less) and book.plan(larger) is some(more) {
-    every at in 0..book.sections.size { less.sections[at].supply <= more.sections[at].supply }
-  }
-}
-
 pub proof fn more_sheets_never_give_less(fewer: Count, more: Count) {
   require fewer <= more
 
@@ -294,11 +286,4 @@ pub proof fn worse_losses_never_give_more(better: Book, worse: Book, at: Size, s
   )
   line.worse_losses_never_give_more(better.binding.stages, worse.binding.stages, fewer_sets)
   line.more_never_gives_less(better.binding, fewer_sets, more_sets)
-}
-
-// Nobody is told to reprint for a job that has enough, or left with a short job and no advice.
-pub proof fn reprints_exactly_when_short(book: Book, quantity: Count) {
-  claim if book.plan(quantity) is some(plan) {
-    (book.expected() < quantity) == plan.sections.any(section => section.supply > 0)
-  }
 }

@@ -15,26 +15,27 @@ fn bound(take sections: List<Section>) -> Book {
 
 fn planned(book: Book, quantity: Count) -> BookPlan { book.plan(quantity) else panic("it's small") }
 
-fn sheets_for(book: Book, quantity: Count) -> List<Int> {
-  planned(book, quantity).sections.map(plan => Int(plan.supply))
+// Each short section's position, and the sheets that it needs.
+fn reprints(book: Book, quantity: Count) -> List<(Size, Count?)> {
+  book.shortages(quantity).map(shortage => (shortage.section, shortage.sheets))
 }
 
 test "the binder's spoilage is made up in every section" {
   book = bound([printed(0, 1, cut_into: 8), printed(0, 3)])
   expect planned(book, 1000).binding.supply == 1020
-  expect sheets_for(book, 1000) == [128 + 50, 3060 + 50]
+  expect planned(book, 1000).sections.map(plan => plan.supply) == [128 + 50, 3060 + 50]
 }
 
 test "the scarcest section limits the books, and only it is reprinted" {
   book = bound([printed(5000, 1), printed(3059, 3)])
   expect book.expected() == 999
-  expect sheets_for(book, 1000) == [0, 51]
-  expect sheets_for(book, 999) == [0, 0]
+  expect reprints(book, 1000) == [(1, 51)]
+  expect reprints(book, 999).is_empty()
 }
 
 test "sections that tie are both reprinted" {
   book = bound([printed(1000, 1), printed(2000, 2)])
-  expect sheets_for(book, 1000) == [70, 90]
+  expect reprints(book, 1000) == [(0, 70), (1, 90)]
 }
 
 test "a book that's cut from a double set needs half as many sets, rounded up" {

@@ -23,9 +23,14 @@ fn booklet(books_per_set: line.Pieces = 1) -> Layout {
 
 const only_setup = Loss { setup: 10, running_percent: 0 }
 
+// The sheets of each section's shortage, or 0 if it has none.
 fn Progress.reprints(self, quantity: Count, loss: Loss = only_setup) -> List<Int> {
-  plan = @remaining(_ => loss).plan(quantity) else panic("it's small")
-  plan.sections.map(section => Int(section.supply))
+  var sheets = List.filled(@layout.sections.size, 0)
+  for shortage in @remaining(_ => loss).shortages(quantity) {
+    sheets[shortage.section] = shortage.sheets else panic("it's small")
+  }
+
+  sheets
 }
 
 fn Progress.report(edit self, stop: Size, good: Amount, spoiled: Amount, ends_run: Bool = false) {
