@@ -45,8 +45,8 @@ pub fn outlook(job: Job, progress: Progress, learned: Losses) -> Outlook {
   claim (result.status is :closed) == job.is_closed
   claim (result.status is :short) == not result.shortages.is_empty()
   claim if not job.is_closed {
-    result.expected == remaining_of(progress, learned).expected()
-      and are_shortages_of(result.shortages, remaining_of(progress, learned), job)
+    result.expected == remaining_of(progress, learned, 0).expected()
+      and are_shortages_of(result.shortages, remaining_of(progress, learned, 0), job)
   }
 
   claim if job.is_closed {
@@ -54,8 +54,8 @@ pub fn outlook(job: Job, progress: Progress, learned: Losses) -> Outlook {
   } else {
     are_top_ups_of(
       result.top_ups,
-      remaining_of(progress, learned),
-      safe_remaining_of(progress, learned, job.safety),
+      remaining_of(progress, learned, 0),
+      remaining_of(progress, learned, job.safety),
       job,
     )
   }
@@ -67,42 +67,81 @@ pub fn outlook(job: Job, progress: Progress, learned: Losses) -> Outlook {
       and (result.status is :complete) == (result.finished >= job.quantity)
   }
 
-  finished = progress.floor.finished()
-  closed = Outlook {
+  Forecast { status, finished, expected, shortages, top_ups } = if job.is_closed {
+    forecast_closed(progress)
+  } else {
+    forecast_running(job, progress, learned)
+  }
+
+  Outlook {
     id: job.id,
     name: job.name,
     quantity: job.quantity,
     safety: job.safety,
-    status: :closed,
+    status,
     finished,
-    expected: finished,
-    shortages: [],
-    top_ups: [],
+    expected,
+    shortages,
+    top_ups,
   }
+}
 
-  if job.is_closed { return closed }
+// The part of an Outlook that's worked out, and isn't stored with the job.
+data Forecast {
+  status: Status,
+  finished: Int,
+  expected: Int,
+  shortages: List<Shortage>,
+  top_ups: List<TopUp>,
+}
 
-  remaining = remaining_of(progress, learned)
+// A closed job makes no more books, so it needs no more paper.
+fn forecast_closed(progress: Progress) -> Forecast {
+  finished = progress.floor.finished()
+  Forecast { status: :closed, finished, expected: finished, shortages: [], top_ups: [] }
+}
+
+fn forecast_running(job: Job, progress: Progress, learned: Losses) -> Forecast {
+  claim result.finished <= result.expected
+
+  finished = progress.floor.finished()
+  ordinary = remaining_of(progress, learned, 0)
+  safe = remaining_of(progress, learned, job.safety)
 
   // The books that are done are among those that each section is enough for.
-  prove every section in remaining.sections {
-    finished <= books_from(section, remaining.binding, 0)
-  }
+  prove every section in ordinary.sections { finished <= books_from(section, ordinary.binding, 0) }
 
-  shortages = remaining.shortages(job.quantity).map(shortage => Shortage {
+  shortages = ordinary.shortages(job.quantity).map(shortage => Shortage {
     section: job.layout.value.sections[shortage.section].name,
     sheets: shortage.sheets,
     enough_for: shortage.enough_for,
   })
 
-  safe = safe_remaining_of(progress, learned, job.safety)
-  top_ups = remaining.top_ups(safe, job.quantity).map(top_up => TopUp {
+  top_ups = ordinary.top_ups(safe, job.quantity).map(top_up => TopUp {
     section: job.layout.value.sections[top_up.section].name,
     sheets: top_up.sheets,
   })
 
-  status = open_status(is_short: not shortages.is_empty(), is_done: finished >= job.quantity)
-  Outlook { ..closed, status, expected: remaining.expected(), shortages, top_ups }
+  status = running_status(is_short: not shortages.is_empty(), is_done: finished >= job.quantity)
+  Forecast { status, finished, expected: ordinary.expected(), shortages, top_ups }
+}
+
+table running_status(is_short: Bool, is_done: Bool) -> Status {
+  true  | _     => :short
+  false | true  => :complete
+  false | false => :enough
+}
+
+fn remaining_of(progress: Progress, learned: Losses, safety: Safety) -> Book {
+  claim has_pieces_of(result, progress.floor)
+  claim has_losses_to_come(result, progress, pairing => learned.safe(pairing, safety))
+
+  // At safety 0 those are the ordinary losses, which a job's status and shortages go by.
+  claim if safety == 0 {
+    has_losses_to_come(result, progress, pairing => learned.of(pairing))
+  }
+
+  progress.remaining(pairing => learned.safe(pairing, safety))
 }
 
 pub proof fn safety_never_changes_a_warning(
@@ -117,20 +156,6 @@ pub proof fn safety_never_changes_a_warning(
       and after.expected == before.expected
       and after.shortages == before.shortages
   }
-}
-
-fn remaining_of(progress: Progress, learned: Losses) -> Book {
-  claim has_pieces_of(result, progress.floor)
-  claim has_losses_to_come(result, progress, pairing => learned.of(pairing))
-
-  progress.remaining(pairing => learned.of(pairing))
-}
-
-fn safe_remaining_of(progress: Progress, learned: Losses, safety: Safety) -> Book {
-  claim has_pieces_of(result, progress.floor)
-  claim has_losses_to_come(result, progress, pairing => learned.safe(pairing, safety))
-
-  progress.remaining(pairing => learned.safe(pairing, safety))
 }
 
 // Each section that falls short is named, and each warning has the figures of the section it names.
@@ -173,12 +198,6 @@ spec fn are_top_ups_of(top_ups: [TopUp], ordinary: Book, safe: Book, job: Job) -
           and is_top_up(top_up.sheets, ordinary, safe, at, job.quantity)
       }
     }
-}
-
-table open_status(is_short: Bool, is_done: Bool) -> Status {
-  true  | _     => :short
-  false | true  => :complete
-  false | false => :enough
 }
 
 pub data JobView is Json {
