@@ -21,18 +21,13 @@
 
 ## Other rules
 - A `safety` that's null or empty isn't one that was left out, so it gets 400.
-- A binder's loss is filed under one of the book's papers, which the estimator names. It's usually that of the text.
-- The estimator gives each machine a starting loss, which is its loss on a paper until it has run it. Every figure says whether it was learned.
 - A pallet with more than is waiting at its step gets 409. So record pallets in the order that they moved, and issue more paper before a press goes over its sheets.
 - When a section's first step ends its run, its blank sheets go back to stock, so that they can't hide a reprint. Pieces at later steps stay in the job.
 - A machine stays set up from its first good piece until its run ends. A reprint allows for a new setup at each machine whose run has ended.
 - A running job is forecast with today's losses, so one job's runs can put another short, or give it a top-up. An open run's spoilage so far is counted, but isn't assumed to continue at that rate. If it's just what's expected, the run's loss is rounded up once, as a whole. Otherwise the running loss of the rest is rounded up afresh.
-- Runs that are open, or that made no good piece, aren't learned from. Closing a job ends its open runs, and reopening it undoes that. A run is as recent as its last pallet, whenever it's corrected or its job is closed.
-- Two runs give a running loss only if the longer has at least 500 more good pieces, and half as many again. If no two do, or the longer runs spoiled less, the starting loss is scaled to fit. Where most runs are clean, that only decides whether the `basis` is `scaled` or `fitted`.
-- Of two middle runs, the fit takes the worse. So until three of a machine's runs on a paper are fitted, one bad run does set its loss.
 - Entries are corrected and never deleted, so a mistaken one is corrected to zero. It then counts for nothing, even in how recent a run is, unless it still has `ends_run`. A correction gets 409 if a later pallet has used what it takes away, or if it uses pieces or paper that only came after it. A closed job takes corrections, but no new entries.
 - A job's quantity and layout can't be changed. Close it and start another.
-- No two of a job's sections have the same name, and each is referred to by its exact spelling.
+- Paper is issued to a section by the exact spelling of its name.
 - An order has up to 100 sections. A section or the binding has up to 10 steps, which together cut a piece into at most 1,000. `per_book` is at most 1,000, and a job has at most 20,000 entries.
 - A quantity, a count or an issue of paper is at most 100,000,000, and an order that needs more sheets than that for a section gets 422. That counts all the sheets that rule 3 adds, so if a small order is refused, so is every larger one. A larger shortage or top-up is issued in several entries. Its `sheets` is null only if that section's own reprint would need more pieces than 64 bits can count, which for a top-up is by either the ordinary or the safe losses.
 - A starting loss has a setup of at most 1,000,000, and a running loss of at most 100%, to four places.
